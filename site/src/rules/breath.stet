@@ -1,0 +1,53 @@
+// The first rule: every bubble comes out of one limited breath. A Breath owns the bubbles that it
+// has blown, and other modules can only read them, so there's no other way to make one.
+import shading { Vec2 }
+
+// A full breath is this many bubbles.
+pub const capacity = 420
+
+// A bubble lasts for this many steps, of which there are 60 in a second.
+pub const lifetime = 720
+
+// One belch of air, which breaks into a column of fizz as it rises. `heading` is the way that the
+// whale was swimming, and `number` counts the bubbles of this breath that came before it.
+pub data Bubble { at: Vec2, heading: Vec2, number: i32, age: i32 = 0 }
+
+pub type Breath {
+  pub readonly air: Size,
+  pub readonly bubbles: List<Bubble>,
+  pub readonly popped: Size,
+}
+  // All of the air is in the whale, in the water, or gone to the sky.
+  claim @air + @bubbles.size + @popped == capacity
+  // No bubble outlasts its time, so a net can't hold fish for ever.
+  claim every bubble in @bubbles { 0 <= bubble.age < lifetime }
+
+// A new breath has no bubbles, so two breaths can't add to the same net.
+pub fn Breath.new() -> Breath {
+  claim result.air == capacity and result.bubbles.is_empty()
+
+  Breath { air: capacity, bubbles: [], popped: 0 }
+}
+
+// Turns one unit of air into one bubble, or does nothing if the air has run out.
+pub fn Breath.blow(edit self, at: Vec2, heading: Vec2) {
+  claim if old @air == 0 { identical(self, old self) }
+  claim if old @air > 0 {
+    @air == old @air - 1 and @bubbles.size == old @bubbles.size + 1
+  }
+
+  claim @bubbles.size <= capacity
+
+  if @air == 0 { return }
+  @bubbles.push(Bubble { at, heading, number: i32(capacity - @air) })
+  @air -= 1
+}
+
+// Makes each bubble older, and pops those whose time is up. Their air doesn't come back.
+pub fn Breath.age(edit self, steps: u8) {
+  claim @air == old @air and @bubbles.size <= old @bubbles.size
+
+  left = @bubbles.filter(bubble => bubble.age + steps < lifetime)
+  @popped += @bubbles.size - left.size
+  @bubbles = left.map(bubble => Bubble { ..bubble, age: bubble.age + steps })
+}
