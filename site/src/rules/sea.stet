@@ -1,0 +1,27 @@
+// The sea is a square of cells, each one unit across. The rules measure it in whole ticks, so that
+// they come out the same on every GPU, and can be proved.
+
+pub const side = 160
+pub const cell_count = side * side
+pub const ticks_per_unit = 1024
+pub const last_tick = side * ticks_per_unit - 1
+
+pub type Coordinate = i32 where 0 <= it <= last_tick
+
+// Cells are numbered in rows from the top left.
+pub type Cell = Int where 0 <= it < cell_count
+
+// A place in the sea. There's no Spot outside it, so no fish can swim off the edge.
+pub data Spot { x: Coordinate, y: Coordinate }
+
+pub fn Spot.column(self) -> i32 { @x / ticks_per_unit }
+pub fn Spot.row(self) -> i32 { @y / ticks_per_unit }
+pub fn Spot.cell(self) -> Cell { @row() * side + @column() }
+
+// Past an edge, this is the nearest cell inside.
+pub fn cell_at(column: i32, row: i32) -> Cell {
+  row.clamp(0, side - 1) * side + column.clamp(0, side - 1)
+}
+
+expect Spot { x: 3 * 1024 - 1, y: 1024 }.cell() == 162
+expect cell_at(2, 1) == 162 and cell_at(-5, 900) == 159 * 160
