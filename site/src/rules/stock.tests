@@ -1,0 +1,58 @@
+import ./crossing { Neighbors }
+
+const mouth = Spot { x: 50_000, y: 60_000 }
+
+fn beside_mouth(across: i32, down: i32) -> Spot { Spot { x: mouth.x + across, y: mouth.y + down } }
+fn caught(stock: Stock) -> List<Bool> { stock.fish.items().map(herring => herring.is_caught) }
+
+test "the mouth is round, and takes a fish on its rim but not one a tick beyond" {
+  var stock = Stock([
+    mouth,
+    beside_mouth(-6144, 0),
+    beside_mouth(0, 6145),
+    beside_mouth(4344, -4344),
+    beside_mouth(4345, -4345),
+    Spot { x: sea.last_tick, y: sea.last_tick },
+  ])
+
+  expect stock.lunge(mouth).read() == 3
+  expect caught(stock) == [true, true, false, true, false, false]
+}
+
+test "no fish is counted in two catches" {
+  var stock = Stock([mouth, beside_mouth(7000, 0)])
+  expect stock.lunge(mouth).read() == 1
+  expect stock.lunge(beside_mouth(3500, 0)).read() == 1
+  expect stock.lunge(mouth).read() == 0
+}
+
+test "the catch and the fish that are left add up" (offsets: List<(i8, i8)>) {
+  var stock = Stock(offsets.map(((x, y)) => beside_mouth(i32(x) * 70, i32(y) * 70)))
+  mouthful = stock.lunge(mouth).read()
+  expect mouthful + caught(stock).count(is_caught => not is_caught) == offsets.size
+}
+
+test "newcomers replace only caught fish, and only those whose turn it is" {
+  (bystander, entrance) = (beside_mouth(9000, 0), Spot { x: 5, y: 5 })
+  var stock = Stock([mouth, bystander, mouth])
+  _ = stock.lunge(mouth)
+  stock.welcome(0, 2, entrance)
+  expect stock.fish.items().map(herring => herring.spot) == [entrance, bystander, mouth]
+  expect caught(stock) == [false, false, true]
+}
+
+test "a fish that pushes into the curtain is escaping for a while" {
+  var stock = Stock([Spot { x: 1023, y: 0 }])
+  curtain: gpu.Buffer<Thickness> =
+    gpu.Buffer.filled_by(sea.cell_count, cell => if cell == 1 { 5 } else { 0 })
+  wishes = gpu.Buffer.of([
+    Wish { x: 1, y: 0, neighbors: Neighbors { crowding: 51, escaping: 0 }, timidity: 10 },
+  ])
+  for _ in 0..escape_steps {
+    stock.swim(wishes, curtain)
+    expect stock.fish.items()[0].is_escaping()
+  }
+
+  stock.swim(wishes, curtain)
+  expect not stock.fish.items()[0].is_escaping()
+}
