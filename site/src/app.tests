@@ -1,0 +1,42 @@
+import test_tabs { BrowserTab, TestColor, css, open_blank_tab, open_tab, wait }
+
+with test_tabs
+
+const no_gpu = "This page needs a browser that has WebGPU."
+
+// The window shows 120 by 75 units of sea, at 8 pixels to the unit.
+fn open_sea() -> BrowserTab {
+  tab = open_blank_tab()
+  tab.add_gpu()
+  tab.resize(960, 600)
+  tab.visit("/")
+  look(tab)
+  tab
+}
+
+// Drawing in software is slow, so it's only turned on for long enough to get a picture.
+fn look(tab: BrowserTab) {
+  tab.set_gpu_drawing(true)
+  wait(50ms)
+}
+
+// The color that's this many units to the right of the middle of the sea, and below it.
+fn color_at(tab: BrowserTab, x: F64, y: F64) -> TestColor {
+  tab.color_at(css("canvas"), 480.0 + x * 8.0, 300.0 + y * 8.0)
+}
+
+fn is_water(color: TestColor) -> Bool { color.r < 50 and 45 < color.g < 125 and 55 < color.b < 135 }
+
+test "a browser with no GPU is told so" { expect open_tab("/").is_visible(no_gpu) }
+
+test "the sea comes back after the GPU has been lost" {
+  set_time_limit(2m)
+  tab = open_sea()
+  expect is_water(color_at(tab, 45.0, 0.0)) and not tab.is_visible(no_gpu)
+
+  tab.set_gpu_drawing(false)
+  tab.lose_gpu(missing_for: 1s)
+  wait(2500ms)
+  look(tab)
+  expect is_water(color_at(tab, 45.0, 0.0)) and not tab.is_visible(no_gpu)
+}

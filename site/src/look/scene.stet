@@ -1,0 +1,39 @@
+// Draws the world, from the bottom up.
+import browser
+import graphics { Frame, Sampler }
+import shading { black, transparent }
+import ../space
+import ../world { World }
+import ./light { Light }
+import ./water
+
+// The smaller copies of a picture serve as its blur.
+const with_blur = Sampler { repeats: false, most_mipmaps: 6 }
+
+pub fn draw(world: World, canvas: HTMLCanvasElement) {
+  var frame = Frame.new(canvas)
+  camera = space.camera(F32(frame.width) / F32(frame.height))
+  light = Light.at(world.time())
+
+  // The deep has no fine detail, so a small picture of it will do.
+  deep = frame.render_to_texture(320, 320, transparent, (edit pass) => {
+    pass.camera = camera
+    pass.fill(pixel => water.deep(pixel.position_2d(), light))
+  })
+
+  below = frame.render_to_texture(
+    frame.width,
+    frame.height,
+    transparent,
+    sampler: with_blur,
+    (edit pass) => {
+      pass.camera = camera
+      pass.fill(pixel => deep.sample(pixel.uv).rgb())
+    },
+  )
+
+  frame.render_to_screen(black, (edit pass) => {
+    pass.camera = camera
+    pass.fill(pixel => water.surface(pixel.uv, pixel.position_2d(), camera.size, below, light))
+  })
+}
