@@ -2,6 +2,7 @@
 import browser
 import gpu
 import graphics
+import shading { Camera2d }
 import ./look/scene
 import ./space
 import ./world { World }
@@ -24,10 +25,16 @@ task find_gpu {
   }
 }
 
+// Sizes the canvas to the window, and returns the part of the sea that it shows.
+fn fit(canvas: HTMLCanvasElement) -> Camera2d {
+  graphics.resize_to_display(canvas, most_pixels: 2_600_000)
+  space.camera(F32(max(canvas.width, 1)) / F32(max(canvas.height, 1)))
+}
+
 task play {
   run while @has_gpu == true and @screen is some(canvas)
 
-  var world = World()
+  var world = World(fit(canvas))
   var last_frame = await Window.next_frame(), unspent = step_ms / 4.0
   loop {
     now = await Window.next_frame()
@@ -35,12 +42,12 @@ task play {
     // Steps are all the same length. A hidden tab gets no frames, so the gap is limited.
     unspent = min(unspent + now - last_frame, 4.25 * step_ms)
     last_frame = now
+    world.camera = fit(canvas)
     while unspent >= step_ms {
       world.step()
       unspent -= step_ms
     }
 
-    graphics.resize_to_display(canvas, most_pixels: 2_600_000)
     scene.draw(world, canvas)
   }
 }

@@ -9,6 +9,7 @@ fn open_sea() -> BrowserTab {
   tab = open_blank_tab()
   tab.add_gpu()
   tab.resize(960, 600)
+  tab.set_frame_rate(15)
   tab.visit("/")
   look(tab)
   tab
@@ -17,7 +18,8 @@ fn open_sea() -> BrowserTab {
 // Drawing in software is slow, so it's only turned on for long enough to get a picture.
 fn look(tab: BrowserTab) {
   tab.set_gpu_drawing(true)
-  wait(50ms)
+  wait(140ms)
+  tab.set_gpu_drawing(false)
 }
 
 // The color that's this many units to the right of the middle of the sea, and below it.
@@ -27,6 +29,21 @@ fn color_at(tab: BrowserTab, x: F64, y: F64) -> TestColor {
 
 fn is_water(color: TestColor) -> Bool { color.r < 50 and 45 < color.g < 125 and 55 < color.b < 135 }
 
+// How many of 100 pixels pass a test. They're spread over a square around a place.
+fn percent_near(tab: BrowserTab, x: F64, y: F64, reach: F64, passes: fn(TestColor) -> Bool) -> Int {
+  offsets = List.filled_by(10, k => (F64(k) / 4.5 - 1.0) * reach)
+  offsets.sum(down => offsets.count(across => passes(color_at(tab, x + across, y + down))))
+}
+
+fn is_silver(color: TestColor) -> Bool { color.r > 70 and color.b > color.r }
+
+test "the school is in the middle of the first screen, with open water around it" {
+  set_time_limit(2m)
+  tab = open_sea()
+  expect percent_near(tab, 0.0, 0.0, 9.0, is_silver) > 10
+  expect percent_near(tab, 28.0, 0.0, 2.0, is_water) == 100
+}
+
 test "a browser with no GPU is told so" { expect open_tab("/").is_visible(no_gpu) }
 
 test "the sea comes back after the GPU has been lost" {
@@ -34,7 +51,6 @@ test "the sea comes back after the GPU has been lost" {
   tab = open_sea()
   expect is_water(color_at(tab, 45.0, 0.0)) and not tab.is_visible(no_gpu)
 
-  tab.set_gpu_drawing(false)
   tab.lose_gpu(missing_for: 1s)
   wait(2500ms)
   look(tab)

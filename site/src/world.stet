@@ -1,10 +1,29 @@
 // All that moves. The page steps a World 60 times a second, and look/scene.stet draws it.
+import gpu
+import shading { Camera2d }
+import ./rules/crossing { Thickness }
+import ./rules/sea
+import ./school { School }
 import ./space { step_seconds }
 
-pub type World { steps: Int = 0 }
+pub type World {
+  pub camera: Camera2d,
+  pub readonly school: School,
+  curtain: gpu.Buffer<Thickness>,
+  steps: Int = 0,
+}
 
-pub fn World.new() -> World { World {} }
+pub fn World.new(camera: Camera2d) -> World {
+  World {
+    camera,
+    school: School(school.full_size, camera.size),
+    curtain: gpu.Buffer.filled(sea.cell_count, 0),
+  }
+}
 
 pub fn World.time(self) -> F32 { F32(@steps) * step_seconds }
 
-pub fn World.step(edit self) { @steps += 1 }
+pub fn World.step(edit self) {
+  @steps += 1
+  @school.step(@curtain, @time(), @camera.size)
+}

@@ -8,8 +8,8 @@ pub fn Light.at(time: F32) -> Light {
   Light {
     time,
     sun: rgb(1.0, 0.97, 0.86),
-    sky: rgb(0.36, 0.5, 0.6),
-    water: rgb(0.003, 0.062, 0.088),
+    sky: rgb(0.26, 0.52, 0.68),
+    water: rgb(0.006, 0.088, 0.115),
     toward_sun: vec2(-0.8, -0.6),
   }
 }
@@ -28,5 +28,8 @@ pub fn Light.caustics(self, at: Vec2) -> F32 {
   (1 - abs(noise(at * 0.55 + drift) - noise(at.rotate(vec2(0.4, 0.5)) - drift))).powi(12)
 }
 
-// Lets bright colors fade gently to white. Whatever goes on the screen passes through this.
-pub fn film(color: Rgb) -> Rgb { color.map(amount => 1 - exp(-1.35 * max(amount, 0))) }
+// Deepens the shadows, and lets bright colors fade gently to white. Whatever goes on the screen
+// passes through this.
+pub fn film(color: Rgb) -> Rgb {
+  color.map(amount => (1 - exp(-1.7 * max(amount, 0.0001))).pow(1.25))
+}

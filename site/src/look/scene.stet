@@ -2,8 +2,8 @@
 import browser
 import graphics { Frame, Sampler }
 import shading { black, transparent }
-import ../space
 import ../world { World }
+import ./herring
 import ./light { Light }
 import ./water
 
@@ -12,7 +12,8 @@ const with_blur = Sampler { repeats: false, most_mipmaps: 6 }
 
 pub fn draw(world: World, canvas: HTMLCanvasElement) {
   var frame = Frame.new(canvas)
-  camera = space.camera(F32(frame.width) / F32(frame.height))
+  camera = world.camera
+  pixel_size = camera.size.y / F32(frame.height)
   light = Light.at(world.time())
 
   // The deep has no fine detail, so a small picture of it will do.
@@ -29,6 +30,7 @@ pub fn draw(world: World, canvas: HTMLCanvasElement) {
     (edit pass) => {
       pass.camera = camera
       pass.fill(pixel => deep.sample(pixel.uv).rgb())
+      herring.draw(edit pass, world.school, light, pixel_size)
     },
   )
 

@@ -3,7 +3,7 @@ const start = Spot { x: 5 * 1024 - 1, y: 5 * 1024 - 1 }
 
 fn curtain_in(cells: [(i32, i32)], thickness: Thickness) -> List<Thickness> {
   var curtain: List<Thickness> = List.filled(sea.cell_count, 0)
-  for (column, row) in cells { curtain[sea.cell_at(column, row)] = thickness }
+  for (column, row) in cells { curtain[row * sea.side + column] = thickness }
   curtain
 }
 

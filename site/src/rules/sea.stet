@@ -18,10 +18,10 @@ pub fn Spot.column(self) -> i32 { @x / ticks_per_unit }
 pub fn Spot.row(self) -> i32 { @y / ticks_per_unit }
 pub fn Spot.cell(self) -> Cell { @row() * side + @column() }
 
-// Past an edge, this is the nearest cell inside.
-pub fn cell_at(column: i32, row: i32) -> Cell {
-  row.clamp(0, side - 1) * side + column.clamp(0, side - 1)
+// This is none past an edge.
+pub fn cell_at(column: i32, row: i32) -> Cell? {
+  if 0 <= column < side and 0 <= row < side { row * side + column } else { none }
 }
 
 expect Spot { x: 3 * 1024 - 1, y: 1024 }.cell() == 162
-expect cell_at(2, 1) == 162 and cell_at(-5, 900) == 159 * 160
+expect cell_at(2, 1) == 162 and cell_at(-1, 1) is none and cell_at(1, 160) is none

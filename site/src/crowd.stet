@@ -1,0 +1,170 @@
+// What each fish can sense of the others. There are too many to compare in pairs, so they're added
+// up in the cells of the sea, and each fish reads the cells that are around it.
+import gpu
+import graphics { Grid }
+import shading { Vec2, exp, vec2 }
+import ./fish { Motion }
+import ./rules/crossing { Neighbors }
+import ./rules/sea
+import ./rules/stock { Herring }
+
+// A GPU can only add up whole numbers, so speeds and alarm are counted in parts this fine.
+const fineness = 256
+
+// Fish see the shape of the whole school in blocks, which are this many cells across.
+const block = 4
+const blocks = sea.side / block
+
+// The totals for the fish in one cell. The last two are the velocity of those that are escaping.
+data Tally {
+  fish: i32 = 0,
+  escaping: i32 = 0,
+  alarm: i32 = 0,
+  flow_x: i32 = 0,
+  flow_y: i32 = 0,
+  escape_x: i32 = 0,
+  escape_y: i32 = 0,
+}
+
+// The fish around one cell. `density` is how many there are to a cell, and `thinning` points to
+// where there are fewer. `flow` and `alarm` are averages. `escape` is the way that escaping fish
+// are going, and is longer the more of them there are.
+pub data Patch {
+  density: F32 = 0,
+  thinning: Vec2 = Vec2.zero(),
+  flow: Vec2 = Vec2.zero(),
+  alarm: F32 = 0,
+  escape: Vec2 = Vec2.zero(),
+}
+
+pub Patch is vector
+
+pub type Crowd {
+  tallies: gpu.Buffer<Tally>,
+  patches: Grid<Patch>,
+  block_counts: Grid<F32>,
+  pulls: Grid<Vec2>,
+}
+
+pub fn Crowd.new() -> Crowd {
+  Crowd {
+    tallies: gpu.Buffer.filled(sea.cell_count, Tally {}),
+    patches: Grid.filled(sea.side, sea.side, Patch {}),
+    block_counts: Grid.filled(blocks, blocks, F32(0)),
+    pulls: Grid.filled(blocks, blocks, vec2(0, 0)),
+  }
+}
+
+// ## What a fish senses
+
+pub fn Crowd.patch(self, at: Vec2) -> Patch {
+  @patches.sample(at / sea.side, (a, b, t) => a + (b - a) * t)
+}
+
+// The way to the middle of all the fish that are in sight, and how far that is.
+pub fn Crowd.pull(self, at: Vec2) -> Vec2 { @pulls.sample(at / sea.side, (a, b, t) => a.mix(b, t)) }
+
+// The other fish in this one's cell, and in the eight around it.
+pub fn Crowd.neighbors(self, herring: Herring) -> Neighbors {
+  var crowding: i32 = -1, escaping = -i32(herring.is_escaping())
+  for k in i32(0)..9 {
+    tally =
+      tally_at(herring.spot.column() + k % 3 - 1, herring.spot.row() + k / 3 - 1, @tallies.items())
+    crowding += tally.fish
+    escaping += tally.escaping
+  }
+
+  Neighbors { crowding: u16(crowding), escaping: u16(escaping) }
+}
+
+// ## Counting
+
+pub fn Crowd.count(edit self, herring: gpu.Buffer<Herring>, motions: gpu.Buffer<Motion>) {
+  @tallies.each((_, edit tally) => { tally = Tally {} })
+  @tallies.scatter(
+    herring.size,
+    (a, b) => a.plus(b),
+    k => {
+      one = herring.items()[k]
+      if one.is_caught { none } else { (one.spot.cell(), tally_of(one, motions.items()[k])) }
+    },
+  )
+
+  @patches.update((x, y, edit patch) => { patch = patch_around(i32(x), i32(y), @tallies.items()) })
+  @block_counts.update((x, y, edit count) => {
+    count = count_in_block(i32(x), i32(y), @tallies.items())
+  })
+
+  @pulls.update((x, y, edit pull) => { pull = pull_on_block(i32(x), i32(y), @block_counts) })
+}
+
+fn parts(amount: F32) -> i32 { i32((amount * fineness).to_int_clamped(-30_000, 30_000)) }
+
+fn tally_of(herring: Herring, motion: Motion) -> Tally {
+  (flow_x, flow_y) = (parts(motion.velocity.x), parts(motion.velocity.y))
+  tally = Tally { fish: 1, alarm: parts(motion.alarm), flow_x, flow_y }
+  if herring.is_escaping() {
+    Tally { ..tally, escaping: 1, escape_x: flow_x, escape_y: flow_y }
+  } else {
+    tally
+  }
+}
+
+fn Tally.plus(self, other: Tally) -> Tally {
+  Tally {
+    fish: @fish +% other.fish,
+    escaping: @escaping +% other.escaping,
+    alarm: @alarm +% other.alarm,
+    flow_x: @flow_x +% other.flow_x,
+    flow_y: @flow_y +% other.flow_y,
+    escape_x: @escape_x +% other.escape_x,
+    escape_y: @escape_y +% other.escape_y,
+  }
+}
+
+// There are no fish past the edge of the sea.
+fn tally_at(column: i32, row: i32, tallies: [Tally]) -> Tally {
+  if sea.cell_at(column, row) is some(cell) { tallies[cell] } else { Tally {} }
+}
+
+// Blurs the nine cells around one, with more weight on the nearer.
+fn patch_around(column: i32, row: i32, tallies: [Tally]) -> Patch {
+  var sum = Patch {}
+  for k in i32(0)..9 {
+    (x, y) = (k % 3 - 1, k / 3 - 1)
+    tally = tally_at(column + x, row + y, tallies)
+    weight = F32((2 - x.abs()) * (2 - y.abs())) / 16
+    sum += Patch {
+      density: F32(tally.fish),
+      thinning: vec2(F32(x), F32(y)) * (F32(tally.fish) * -2),
+      flow: vec2(F32(tally.flow_x), F32(tally.flow_y)) / fineness,
+      alarm: F32(tally.alarm) / fineness,
+      escape: vec2(F32(tally.escape_x), F32(tally.escape_y)) / fineness,
+    } * weight
+  }
+
+  count = max(sum.density, 0.001)
+  Patch { ..sum, flow: sum.flow / count, alarm: sum.alarm / count }
+}
+
+fn count_in_block(x: i32, y: i32, tallies: [Tally]) -> F32 {
+  var count: F32 = 0
+  for k in i32(0)..block * block {
+    count += F32(tally_at(x * block + k % block, y * block + k / block, tallies).fish)
+  }
+
+  count
+}
+
+fn pull_on_block(x: i32, y: i32, counts: Grid<F32>) -> Vec2 {
+  var pull = vec2(0, 0), seen: F32 = 1
+  for k in i32(0)..49 {
+    (across, down) = (k % 7 - 3, k / 7 - 3)
+    offset = vec2(F32(across), F32(down))
+    weight = counts.at(x + across, y + down) * exp(offset.length_squared() / -6)
+    pull += offset * (weight * block)
+    seen += weight
+  }
+
+  pull / seen
+}

@@ -1,0 +1,60 @@
+// Draws the school. A herring's back is dark, and its flanks flash silver when it leans.
+import graphics { RenderPass }
+import shading { Rgb, Rgba, Vec2, abs, mix, noise, rgb, saturate, sin, smoothstep, vec2 }
+import ../fish { Motion }
+import ../rules/stock { Herring }
+import ../school { School }
+import ../space { luck }
+import ./light { Light }
+import ./sprites
+
+// Half of a fish's quad is this wide, for each unit of its length.
+const girth: F32 = 0.42
+
+// What a pixel needs to know of its fish. `blur` is a pixel's width, where the fish is 2 long.
+data Skin { back: Rgb, flank: Rgb, beat: F32, blur: F32 }
+
+pub fn draw(edit pass: RenderPass, school: School, light: Light, pixel_size: F32) {
+  count = u16(school.motions.size)
+  sprites.draw(
+    edit pass,
+    count,
+    :alpha,
+    fish => {
+      (herring, motion) = (school.stock.fish.items()[fish], school.motions.items()[fish])
+      if herring.is_caught { return none }
+
+      // The fish are drawn in order, so the first are the deepest.
+      height = (F32(fish) / F32(count)).powi(7)
+      reach = mix(0.4, 0.66, height) * (0.85 + luck(fish, 7) * 0.3)
+      quad = sprites.facing(space.place_of(herring.spot), motion.heading, vec2(1, girth) * reach)
+      (back, flank) = colors(fish, herring, motion, height, light)
+      beat = light.time * (11 + luck(fish, 8) * 6)
+      (quad, Skin { back, flank, beat, blur: pixel_size / reach })
+    },
+    (point, skin) => skin.color_at(point),
+  )
+}
+
+// Neighbors turn together, so their flanks catch the sun together, and flashes cross the school.
+fn colors(fish: i32, herring: Herring, motion: Motion, height: F32, light: Light) -> (Rgb, Rgb) {
+  at = space.place_of(herring.spot)
+  lean = motion.roll * 2.5 + motion.heading.cross(light.toward_sun) * 0.5
+  shimmer = smoothstep(0.5, 0.9, noise(at * 0.13 + vec2(light.time * 0.5, 0)))
+  twinkle = saturate(sin(light.time * (0.4 + luck(fish, 9)) + luck(fish, 10) * 99)).powi(400)
+  flash = min(smoothstep(0.2, 1.4, max(lean, -0.6 * lean)) + shimmer * 0.35 + twinkle, 1)
+  shine = (light.sky + light.sun * (0.45 + light.caustics(at) * 0.7)) * (0.07 + height)
+  back = rgb(0.01, 0.06, 0.16).mix(rgb(1, 1.2, 1.3), flash * flash)
+  flank = rgb(0.3, 0.56, 0.74).mix(rgb(1.9, 2.1, 2.1), flash)
+  depth = mix(4, 0.4, height)
+  (light.through_water(back * shine, depth), light.through_water(flank * shine, depth))
+}
+
+fn Skin.color_at(self, point: Vec2) -> Rgba {
+  along = point.x
+  across = abs(point.y * girth + sin(@beat + along * 2.6) * (1 - along).powi(2) * 0.04)
+  body = 0.18 * (1 - ((along - 0.14) / 0.84).powi(2))
+  tail = (-0.6 - along) * 0.5
+  cover = saturate((max(body, tail) - across) / @blur + 0.5)
+  @back.mix(@flank, smoothstep(0.1 - @blur, 0.12 + @blur, across)).with_alpha(cover)
+}
