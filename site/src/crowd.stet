@@ -8,18 +8,18 @@ import ./rules/crossing { Neighbors }
 import ./rules/sea
 import ./rules/stock { Herring }
 
-// A GPU can only add up whole numbers, so speeds and alarm are counted in parts this fine.
+// A GPU can only add up whole numbers, so speeds and dread are counted in parts this fine.
 const fineness = 256
 
 // Fish see the shape of the whole school in blocks, which are this many cells across.
-const block = 4
-const blocks = sea.side / block
+const block_side = 4
+const blocks_across = sea.side / block_side
 
 // The totals for the fish in one cell. The last two are the velocity of those that are escaping.
 data Tally {
   fish: i32 = 0,
   escaping: i32 = 0,
-  alarm: i32 = 0,
+  dread: i32 = 0,
   flow_x: i32 = 0,
   flow_y: i32 = 0,
   escape_x: i32 = 0,
@@ -27,31 +27,36 @@ data Tally {
 }
 
 // The fish around one cell. `density` is how many there are to a cell, and `thinning` points to
-// where there are fewer. `flow` and `alarm` are averages. `escape` is the way that escaping fish
+// where there are fewer. `flow` is their average velocity. `escape` is the way that escaping fish
 // are going, and is longer the more of them there are.
 pub data Patch {
   density: F32 = 0,
   thinning: Vec2 = Vec2.zero(),
   flow: Vec2 = Vec2.zero(),
-  alarm: F32 = 0,
   escape: Vec2 = Vec2.zero(),
 }
 
 pub Patch is vector
 
+// All of the fish that are in sight. `pull` leads to their middle, and `dread` is their average.
+pub data Sight { pull: Vec2 = Vec2.zero(), dread: F32 = 0 }
+pub Sight is vector
+
+data Block { fish: F32 = 0, dread: F32 = 0 }
+
 pub type Crowd {
   tallies: gpu.Buffer<Tally>,
   patches: Grid<Patch>,
-  block_counts: Grid<F32>,
-  pulls: Grid<Vec2>,
+  blocks: Grid<Block>,
+  sights: Grid<Sight>,
 }
 
 pub fn Crowd.new() -> Crowd {
   Crowd {
     tallies: gpu.Buffer.filled(sea.cell_count, Tally {}),
     patches: Grid.filled(sea.side, sea.side, Patch {}),
-    block_counts: Grid.filled(blocks, blocks, F32(0)),
-    pulls: Grid.filled(blocks, blocks, vec2(0, 0)),
+    blocks: Grid.filled(blocks_across, blocks_across, Block {}),
+    sights: Grid.filled(blocks_across, blocks_across, Sight {}),
   }
 }
 
@@ -61,8 +66,9 @@ pub fn Crowd.patch(self, at: Vec2) -> Patch {
   @patches.sample(at / sea.side, (a, b, t) => a + (b - a) * t)
 }
 
-// The way to the middle of all the fish that are in sight, and how far that is.
-pub fn Crowd.pull(self, at: Vec2) -> Vec2 { @pulls.sample(at / sea.side, (a, b, t) => a.mix(b, t)) }
+pub fn Crowd.sight(self, at: Vec2) -> Sight {
+  @sights.sample(at / sea.side, (a, b, t) => a + (b - a) * t)
+}
 
 // The other fish in this one's cell, and in the eight around it.
 pub fn Crowd.neighbors(self, herring: Herring) -> Neighbors {
@@ -91,18 +97,15 @@ pub fn Crowd.count(edit self, herring: gpu.Buffer<Herring>, motions: gpu.Buffer<
   )
 
   @patches.update((x, y, edit patch) => { patch = patch_around(i32(x), i32(y), @tallies.items()) })
-  @block_counts.update((x, y, edit count) => {
-    count = count_in_block(i32(x), i32(y), @tallies.items())
-  })
-
-  @pulls.update((x, y, edit pull) => { pull = pull_on_block(i32(x), i32(y), @block_counts) })
+  @blocks.update((x, y, edit block) => { block = block_at(i32(x), i32(y), @tallies.items()) })
+  @sights.update((x, y, edit sight) => { sight = sight_from(i32(x), i32(y), @blocks) })
 }
 
 fn parts(amount: F32) -> i32 { i32((amount * fineness).to_int_clamped(-30_000, 30_000)) }
 
 fn tally_of(herring: Herring, motion: Motion) -> Tally {
   (flow_x, flow_y) = (parts(motion.velocity.x), parts(motion.velocity.y))
-  tally = Tally { fish: 1, alarm: parts(motion.alarm), flow_x, flow_y }
+  tally = Tally { fish: 1, dread: parts(motion.dread), flow_x, flow_y }
   if herring.is_escaping() {
     Tally { ..tally, escaping: 1, escape_x: flow_x, escape_y: flow_y }
   } else {
@@ -114,7 +117,7 @@ fn Tally.plus(self, other: Tally) -> Tally {
   Tally {
     fish: @fish +% other.fish,
     escaping: @escaping +% other.escaping,
-    alarm: @alarm +% other.alarm,
+    dread: @dread +% other.dread,
     flow_x: @flow_x +% other.flow_x,
     flow_y: @flow_y +% other.flow_y,
     escape_x: @escape_x +% other.escape_x,
@@ -138,33 +141,35 @@ fn patch_around(column: i32, row: i32, tallies: [Tally]) -> Patch {
       density: F32(tally.fish),
       thinning: vec2(F32(x), F32(y)) * (F32(tally.fish) * -2),
       flow: vec2(F32(tally.flow_x), F32(tally.flow_y)) / fineness,
-      alarm: F32(tally.alarm) / fineness,
       escape: vec2(F32(tally.escape_x), F32(tally.escape_y)) / fineness,
     } * weight
   }
 
-  count = max(sum.density, 0.001)
-  Patch { ..sum, flow: sum.flow / count, alarm: sum.alarm / count }
+  Patch { ..sum, flow: sum.flow / max(sum.density, 0.001) }
 }
 
-fn count_in_block(x: i32, y: i32, tallies: [Tally]) -> F32 {
-  var count: F32 = 0
-  for k in i32(0)..block * block {
-    count += F32(tally_at(x * block + k % block, y * block + k / block, tallies).fish)
+fn block_at(x: i32, y: i32, tallies: [Tally]) -> Block {
+  var sum = Tally {}
+  for k in i32(0)..block_side * block_side {
+    sum = sum.plus(
+      tally_at(x * block_side + k % block_side, y * block_side + k / block_side, tallies)
+    )
   }
 
-  count
+  Block { fish: F32(sum.fish), dread: F32(sum.dread) / fineness }
 }
 
-fn pull_on_block(x: i32, y: i32, counts: Grid<F32>) -> Vec2 {
-  var pull = vec2(0, 0), seen: F32 = 1
+// A fish sees three blocks each way, and the nearer ones more clearly.
+fn sight_from(x: i32, y: i32, blocks: Grid<Block>) -> Sight {
+  var sum = Sight {}, seen: F32 = 1
   for k in i32(0)..49 {
     (across, down) = (k % 7 - 3, k / 7 - 3)
-    offset = vec2(F32(across), F32(down))
-    weight = counts.at(x + across, y + down) * exp(offset.length_squared() / -6)
-    pull += offset * (weight * block)
-    seen += weight
+    offset = vec2(F32(across), F32(down)) * block_side
+    block = blocks.at(x + across, y + down)
+    clarity = exp(offset.length_squared() / -96)
+    sum += Sight { pull: offset * block.fish, dread: block.dread } * clarity
+    seen += block.fish * clarity
   }
 
-  pull / seen
+  sum / seen
 }

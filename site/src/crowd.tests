@@ -40,5 +40,5 @@ test "a fish beside a clump senses where it is, and which way it's going" {
   beside = crowd.patch(vec2(51.4, 50.5))
   expect (beside.flow - vec2(2, -1)).length() < 0.01
   expect beside.thinning.x > 10 and beside.thinning.y.abs() < 0.01
-  expect crowd.pull(vec2(58, 50)).x < -7
+  expect crowd.sight(vec2(58, 50)).pull.x < -7
 }

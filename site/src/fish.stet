@@ -1,27 +1,59 @@
 // How one herring chooses where to swim. That's only its wish, and rules/crossing.stet decides
 // where it gets to.
-import shading { Vec2, direction, mix, sin, vec2 }
-import ./crowd { Patch }
+import shading { Vec2, direction, mix, saturate, sin, vec2 }
+import ./crowd { Patch, Sight }
+import ./curtain { Dread }
 import ./rules/crossing { Neighbors, Stride, Timidity, Wish }
 import ./rules/sea
 import ./space { limited, luck, step_seconds }
 
 const top_speed = 18
+const escape_speed = 15
+const circling_speed = 6
 
-// `alarm` runs from 0 to 1. `roll` is how far the fish is leaning into a turn.
-pub data Motion { velocity: Vec2, heading: Vec2 = vec2(1, 0), alarm: F32 = 0, roll: F32 = 0 }
+// `dread` is what the fish feels itself, and `alarm` is what it has caught from the whole school.
+// Both run from 0 to 1. `roll` is how far it's leaning into a turn.
+pub data Motion {
+  velocity: Vec2,
+  heading: Vec2 = vec2(1, 0),
+  dread: F32 = 0,
+  alarm: F32 = 0,
+  roll: F32 = 0,
+}
 
-// `course` is the velocity that it would have on a quiet day, and `pull` points into the school.
-pub data Senses { course: Vec2, patch: Patch, pull: Vec2, time: F32 }
+// `course` is the velocity that the fish would have on a quiet day.
+pub data Senses { course: Vec2, patch: Patch, sight: Sight, dread: Dread, time: F32 }
 
-pub fn Motion.steer(edit self, fish: i32, senses: Senses) {
+pub fn Motion.steer(edit self, fish: i32, is_escaping: Bool, senses: Senses) {
+  @dread = senses.dread.level
+  unrest = saturate(senses.sight.dread * 25)
+  @alarm = mix(@alarm, unrest, if unrest > @alarm { 0.04 } else { 0.008 })
+
   whim = direction(luck(fish, 4) * 99 + sin(senses.time * (0.5 + luck(fish, 5))) * 3) * 2.5
-  keeping_course = (senses.course - @velocity) * 1.2
-  keeping_step = (senses.patch.flow - @velocity) * min(senses.patch.density, 3)
-  keeping_apart = senses.patch.thinning * (0.2 + 3 / (senses.patch.density + 2))
-  push = whim + keeping_course + keeping_step + keeping_apart + senses.pull * 0.25
-  @velocity = limited(@velocity + push * step_seconds, top_speed)
+  push = if is_escaping { @bolting(senses.patch) } else { @schooling(senses) }
+  @velocity = limited(@velocity + (whim + push) * step_seconds, top_speed)
   @turn()
+}
+
+// As its alarm grows, a fish gives up its course, draws closer to the others and circles them.
+fn Motion.schooling(self, senses: Senses) -> Vec2 {
+  (patch, pull) = (senses.patch, senses.sight.pull)
+  circling = limited(pull.perpendicular() * -1.5, circling_speed)
+  keeping_course = (senses.course.mix(circling, @alarm) - @velocity) * 1.2
+  keeping_step = (patch.flow - @velocity) * min(patch.density, 3)
+  keeping_apart = patch.thinning * (0.2 + @alarm * 0.2 + 3 / (patch.density + 2))
+  keeping_close = pull * (0.25 + @alarm * 1.3)
+  shying = senses.dread.away * 130
+  following = limited(patch.escape * 2, 40)
+  keeping_course + keeping_step + keeping_apart + keeping_close + shying + following
+}
+
+// An escaping fish is past caring about dread, and races along with the others that are.
+fn Motion.bolting(self, patch: Patch) -> Vec2 {
+  way = (
+    @velocity + limited(patch.escape, 12) + limited(patch.thinning * 0.1, 8)
+  ).normalize_or_zero()
+  (way * escape_speed - @velocity) * 6
 }
 
 // The body swings round to follow the velocity, and leans as it does.

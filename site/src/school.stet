@@ -3,9 +3,10 @@
 import gpu
 import shading { Vec2 }
 import ./crowd { Crowd }
+import ./curtain { Curtain }
 import ./fish { Motion, Senses }
 import ./route
-import ./rules/crossing { Neighbors, Thickness, Wish }
+import ./rules/crossing { Neighbors, Wish }
 import ./rules/stock { Stock }
 import ./space
 
@@ -35,12 +36,20 @@ pub fn School.new(size: u16, view: Vec2) -> School {
   }
 }
 
-pub fn School.step(edit self, curtain: gpu.Buffer<Thickness>, time: F32, view: Vec2) {
+pub fn School.step(edit self, curtain: Curtain, time: F32, view: Vec2) {
   @crowd.count(@stock.fish, @motions)
   @motions.each((k, edit motion) => {
-    at = space.place_of(@stock.fish.items()[k].spot)
-    course = route.course(i32(k), at, time, view)
-    motion.steer(i32(k), Senses { course, patch: @crowd.patch(at), pull: @crowd.pull(at), time })
+    herring = @stock.fish.items()[k]
+    at = space.place_of(herring.spot)
+    senses = Senses {
+      course: route.course(i32(k), at, time, view),
+      patch: @crowd.patch(at),
+      sight: @crowd.sight(at),
+      dread: curtain.dread_at(at),
+      time,
+    }
+
+    motion.steer(i32(k), herring.is_escaping(), senses)
   })
 
   @wishes.each((k, edit wish) => {
@@ -50,5 +59,5 @@ pub fn School.step(edit self, curtain: gpu.Buffer<Thickness>, time: F32, view: V
     }
   })
 
-  @stock.swim(@wishes, curtain)
+  @stock.swim(@wishes, curtain.thickness)
 }
