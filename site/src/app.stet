@@ -3,6 +3,7 @@ import browser
 import gpu
 import graphics
 import shading { Camera2d }
+import ./input
 import ./look/scene
 import ./space
 import ./world { World }
@@ -43,6 +44,7 @@ task play {
     unspent = min(unspent + now - last_frame, 4.25 * step_ms)
     last_frame = now
     world.camera = fit(canvas)
+    for gesture in input.take_gestures() { world.obey(gesture) }
     while unspent >= step_ms {
       world.step()
       unspent -= step_ms
@@ -58,6 +60,10 @@ view Page() {
       role="img"
       aria-label="A school of herring and a humpback whale, seen from above."
       on.mount={@screen = element}
+      on.pointerdown={input.press(event)}
+      on.pointermove={input.move(event)}
+      on.pointerup={input.release(event)}
+      on.pointercancel={input.release(event)}
     ></canvas>
     if @has_gpu == false {
       <p class="alert">"This page needs a browser that has WebGPU."</p>

@@ -1,3 +1,4 @@
+import math { tau }
 import test_tabs { BrowserTab, TestColor, css, open_blank_tab, open_tab, wait }
 
 with test_tabs
@@ -42,6 +43,35 @@ test "the school is in the middle of the first screen, with open water around it
   tab = open_sea()
   expect percent_near(tab, 0.0, 0.0, 9.0, is_silver) > 10
   expect percent_near(tab, 28.0, 0.0, 2.0, is_water) == 100
+}
+
+fn point_at(tab: BrowserTab, x: F64, y: F64) {
+  tab.point_at(css("canvas"), 480.0 + x * 8.0, 300.0 + y * 8.0)
+}
+
+// Presses, and draws a circle in two seconds without letting go.
+fn draw_ring(tab: BrowserTab, x: F64, y: F64, radius: F64) {
+  point_at(tab, x + radius, y)
+  tab.pointer_down()
+  for k in 1..=22 {
+    angle = F64(k) / 20.0 * tau
+    point_at(tab, x + angle.cos() * radius, y + angle.sin() * radius)
+    wait(90ms)
+  }
+}
+
+fn is_fizz(color: TestColor) -> Bool { color.g > 150 and color.b > 150 }
+
+test "bubbles rise where the pointer was dragged" {
+  set_time_limit(5m)
+  tab = open_sea()
+  draw_ring(tab, -34.0, -8.0, 10.0)
+  look(tab)
+  for (x, y) in [(-44.0, -8.0), (-34.0, 2.0), (-34.0, -18.0)] {
+    expect percent_near(tab, x, y, 0.7, is_fizz) > 80
+  }
+
+  expect percent_near(tab, -34.0, -8.0, 2.0, is_fizz) == 0
 }
 
 test "a browser with no GPU is told so" { expect open_tab("/").is_visible(no_gpu) }

@@ -21,17 +21,19 @@ const stamp = 2 * dread_reach + 1
 pub data Dread { level: F32 = 0, away: Vec2 = Vec2.zero() }
 pub Dread is vector
 
-// `levels` has the dread in thousandths, since a GPU can only gather whole numbers.
+// What a bubble does to a cell. The dread is in thousandths, since a GPU gathers whole numbers.
+data Effect { thickness: i32 = 0, dread: i32 = 0 }
+
 pub type Curtain {
   pub readonly thickness: gpu.Buffer<Thickness>,
-  levels: Grid<i32>,
+  strongest: Grid<Effect>,
   dread: Grid<Dread>,
 }
 
 pub fn Curtain.new() -> Curtain {
   Curtain {
     thickness: gpu.Buffer.filled(sea.cell_count, 0),
-    levels: Grid.filled(sea.side, sea.side, i32(0)),
+    strongest: Grid.filled(sea.side, sea.side, Effect {}),
     dread: Grid.filled(sea.side, sea.side, Dread {}),
   }
 }
@@ -42,32 +44,29 @@ pub fn Curtain.dread_at(self, at: Vec2) -> Dread {
 
 pub fn Curtain.hang(edit self, from: Breath) {
   bubbles = gpu.Buffer.of(from.bubbles)
-  marks = bubbles.size * stamp * stamp
-  @thickness.each((_, edit thickness) => { thickness = 0 })
-  @thickness.scatter(
-    marks,
-    (a, b) => max(a, b),
+  @strongest.update((_, _, edit effect) => { effect = Effect {} })
+  @strongest.cells.scatter(
+    bubbles.size * stamp * stamp,
+    (a, b) => a.stronger(b),
     k => {
       mark = try find_mark(bubbles.items(), i32(k))
-      (mark.cell, mark.thickness())
+      (mark.cell, Effect { thickness: mark.thickness(), dread: mark.dread() })
     },
   )
 
-  @levels.update((_, _, edit level) => { level = 0 })
-  @levels.cells.scatter(
-    marks,
-    (a, b) => max(a, b),
-    k => {
-      mark = try find_mark(bubbles.items(), i32(k))
-      (mark.cell, i32((mark.dread() * 1000).to_int_clamped(0, 1000)))
-    },
-  )
+  @thickness.each((cell, edit thickness) => {
+    thickness = @strongest.cells.items()[cell].thickness
+  })
 
   @dread.update((x, y, edit dread) => {
-    across = F32(@levels.at(x -% 1, y)) - F32(@levels.at(x +% 1, y))
-    down = F32(@levels.at(x, y -% 1)) - F32(@levels.at(x, y +% 1))
-    dread = Dread { level: F32(@levels.at(x, y)), away: vec2(across, down) / 2 } / 1000
+    across = F32(@strongest.at(x -% 1, y).dread) - F32(@strongest.at(x +% 1, y).dread)
+    down = F32(@strongest.at(x, y -% 1).dread) - F32(@strongest.at(x, y +% 1).dread)
+    dread = Dread { level: F32(@strongest.at(x, y).dread), away: vec2(across, down) / 2 } / 1000
   })
+}
+
+fn Effect.stronger(self, other: Effect) -> Effect {
+  Effect { thickness: max(@thickness, other.thickness), dread: max(@dread, other.dread) }
 }
 
 // How much air is still rising, from 0 to 1. No curtain is even, so each has its weak places.
@@ -95,7 +94,8 @@ fn Mark.thickness(self) -> Thickness {
   i32((share * vigor(@bubble) * 100).to_int_clamped(0, 100))
 }
 
-fn Mark.dread(self) -> F32 {
+fn Mark.dread(self) -> i32 {
   nearness = saturate(1 - @offset.length() / dread_reach)
-  nearness * (0.5 + nearness * 0.5) * vigor(@bubble) * smoothstep(-4, 10, F32(@bubble.age))
+  level = nearness * (0.5 + nearness * 0.5) * vigor(@bubble) * smoothstep(-4, 10, F32(@bubble.age))
+  i32((level * 1000).to_int_clamped(0, 1000))
 }

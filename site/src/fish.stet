@@ -59,7 +59,7 @@ fn Motion.bolting(self, patch: Patch) -> Vec2 {
 // The body swings round to follow the velocity, and leans as it does.
 fn Motion.turn(edit self) {
   wanted = (@velocity + @heading * 0.4).normalize_or_zero()
-  swing = @heading.cross(wanted).atan2(@heading.dot(wanted) + 0.001)
+  swing = space.angle_between(@heading, wanted)
   @heading = @heading.rotate(direction(swing * 0.16)).normalize_or_zero()
   @roll = mix(@roll, swing, 0.12)
 }

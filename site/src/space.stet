@@ -33,6 +33,9 @@ pub fn luck(thing: i32, quality: i32) -> F32 { random(thing *% 16 +% quality) }
 // The same direction, but no longer than `most`.
 pub fn limited(vector: Vec2, most: F32) -> Vec2 { vector * (most / max(vector.length(), most)) }
 
+// The turn that takes one heading to another, in radians. Clockwise is positive.
+pub fn angle_between(from: Vec2, to: Vec2) -> F32 { from.cross(to).atan2(from.dot(to) + 0.00001) }
+
 expect place_of(spot_at(vec2(3.5, 900))) == vec2(3.5, 160 - 1.0 / 1024)
 expect camera(1.6) == Camera2d { top_left: vec2(20, 42.5), size: vec2(120, 75) }
 expect camera(10).size == vec2(160, 16)

@@ -3,6 +3,7 @@ import browser
 import graphics { Frame, Sampler }
 import shading { black, transparent }
 import ../world { World }
+import ./bubbles
 import ./herring
 import ./light { Light }
 import ./water
@@ -31,6 +32,7 @@ pub fn draw(world: World, canvas: HTMLCanvasElement) {
       pass.camera = camera
       pass.fill(pixel => deep.sample(pixel.uv).rgb())
       herring.draw(edit pass, world.school, light, pixel_size)
+      bubbles.draw(edit pass, world.hunt.net.breath.bubbles, world.school.crowd, light, pixel_size)
     },
   )
 

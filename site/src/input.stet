@@ -1,0 +1,39 @@
+// Keeps what the pointer has done until the world's next step, so that no quick tap is missed.
+import shading { Vec2, clamp, vec2 }
+import ./hunt { Gesture }
+import ./space
+
+var gestures: List<Gesture> = []
+
+// The pointer that's drawing. A second finger is ignored until this one lifts.
+var holder: Int? = none
+
+pub fn take_gestures() -> List<Gesture> { replace(edit @gestures, []) }
+
+pub fn press(event: PointerEvent) {
+  if event.button != 0 or is_another(event) { return }
+  @holder = event.id
+  @gestures.push(:press(place_of(event)))
+}
+
+pub fn move(event: PointerEvent) {
+  if is_another(event) { return }
+  if @gestures.last() is some(:move(_)) { _ = @gestures.pop() }
+  @gestures.push(:move(place_of(event)))
+}
+
+pub fn release(event: PointerEvent) {
+  if @holder != event.id { return }
+  @holder = none
+  @gestures.push(:release)
+}
+
+fn is_another(event: PointerEvent) -> Bool { @holder is some(id) and id != event.id }
+
+// A drag can leave the window, but the whale stays inside it.
+fn place_of(event: PointerEvent) -> Vec2 {
+  size = vec2(F32(event.width), F32(event.height)).max(vec2(1, 1))
+  camera = space.camera(size.x / size.y)
+  share = (vec2(F32(event.x), F32(event.y)) / size).map(part => clamp(part, 0, 1))
+  camera.top_left + share * camera.size
+}

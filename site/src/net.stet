@@ -1,0 +1,45 @@
+// Turns the pointer's path into bubbles, and finds the middle of the net that they make.
+import math { tau }
+import shading { Vec2, clamp, vec2 }
+import ./rules/breath { Breath }
+import ./space { step_seconds }
+
+// Up to this speed, in units a second, bubbles are one unit apart. Any faster and they're spread
+// more thinly, which saves air but makes a weaker curtain.
+const steady_speed = 40
+
+// `tip` trails the pointer, which smooths out the corners between its reports. `travelled` is how
+// far the tip has come since the last bubble.
+pub type Net { pub readonly breath: Breath, pub readonly tip: Vec2, travelled: F32 = 0 }
+
+pub fn Net.new(start: Vec2) -> Net { Net { breath: Breath(), tip: start } }
+
+pub fn Net.draw_toward(edit self, pointer: Vec2) {
+  stride = (pointer - @tip) * 0.3
+  heading = stride.normalize() else return
+  spacing = clamp(stride.length() / step_seconds / steady_speed, 1, 6)
+  @tip += stride
+  @travelled = min(@travelled, spacing) + stride.length()
+  while @travelled >= spacing and @breath.air > 0 {
+    @travelled -= spacing
+    @breath.blow(@tip - heading * @travelled, heading)
+  }
+}
+
+pub fn Net.age(edit self, steps: u8) { @breath.age(steps) }
+
+// The middle of the spiral's last full turn, or of all of it if it hasn't made one.
+pub fn Net.eye(self) -> Vec2 {
+  bubbles = @breath.bubbles
+  var sum = vec2(0, 0), length: F32 = 0, turned: F32 = 0
+  for k in reverse 1..bubbles.size {
+    (earlier, later) = (bubbles[k - 1], bubbles[k])
+    gap = (later.at - earlier.at).length()
+    sum += earlier.at.mix(later.at, 0.5) * gap
+    length += gap
+    turned += space.angle_between(earlier.heading, later.heading)
+    if turned.abs() >= tau { break }
+  }
+
+  if length > 0 { sum / length } else { @tip }
+}
