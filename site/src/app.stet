@@ -46,7 +46,7 @@ task play {
     world.camera = fit(canvas)
     for gesture in input.take_gestures() { world.obey(gesture) }
     while unspent >= step_ms {
-      world.step()
+      _ = world.step()
       unspent -= step_ms
     }
 
@@ -62,8 +62,8 @@ view Page() {
       on.mount={@screen = element}
       on.pointerdown={input.press(event)}
       on.pointermove={input.move(event)}
-      on.pointerup={input.release(event)}
-      on.pointercancel={input.release(event)}
+      on.pointerup={input.end(event, :release)}
+      on.pointercancel={input.end(event, :cancel)}
     ></canvas>
     if @has_gpu == false {
       <p class="alert">"This page needs a browser that has WebGPU."</p>

@@ -5,6 +5,7 @@ import ./crowd { Patch, Sight }
 import ./curtain { Dread }
 import ./rules/crossing { Neighbors, Stride, Timidity, Wish }
 import ./rules/sea
+import ./rules/stock { Herring }
 import ./space { limited, luck, step_seconds }
 
 const top_speed = 18
@@ -12,25 +13,37 @@ const escape_speed = 15
 const circling_speed = 6
 
 // `dread` is what the fish feels itself, and `alarm` is what it has caught from the whole school.
-// Both run from 0 to 1. `roll` is how far it's leaning into a turn.
+// Both run from 0 to 1. `roll` is how far it's leaning into a turn, and `swallowed` is how many
+// seconds ago it was caught.
 pub data Motion {
   velocity: Vec2,
   heading: Vec2 = vec2(1, 0),
   dread: F32 = 0,
   alarm: F32 = 0,
   roll: F32 = 0,
+  swallowed: F32 = 0,
 }
 
 // `course` is the velocity that the fish would have on a quiet day.
 pub data Senses { course: Vec2, patch: Patch, sight: Sight, dread: Dread, time: F32 }
 
-pub fn Motion.steer(edit self, fish: i32, is_escaping: Bool, senses: Senses) {
+pub fn Motion.steer(edit self, fish: i32, herring: Herring, senses: Senses) {
+  if herring.is_caught {
+    @swallowed += step_seconds
+    return
+  }
+
+  // A newcomer keeps nothing of the fish whose number it has.
+  if @swallowed > 0 {
+    self = Motion { velocity: senses.course + direction(F32(fish)) * 4 }
+  }
+
   @dread = senses.dread.level
   unrest = saturate(senses.sight.dread * 25)
   @alarm = mix(@alarm, unrest, if unrest > @alarm { 0.04 } else { 0.008 })
 
   whim = direction(luck(fish, 4) * 99 + sin(senses.time * (0.5 + luck(fish, 5))) * 3) * 2.5
-  push = if is_escaping { @bolting(senses.patch) } else { @schooling(senses) }
+  push = if herring.is_escaping() { @bolting(senses.patch) } else { @schooling(senses) }
   @velocity = limited(@velocity + (whim + push) * step_seconds, top_speed)
   @turn()
 }

@@ -22,10 +22,10 @@ pub fn move(event: PointerEvent) {
   @gestures.push(:move(place_of(event)))
 }
 
-pub fn release(event: PointerEvent) {
+pub fn end(event: PointerEvent, gesture: Gesture) {
   if @holder != event.id { return }
   @holder = none
-  @gestures.push(:release)
+  @gestures.push(gesture)
 }
 
 fn is_another(event: PointerEvent) -> Bool { @holder is some(id) and id != event.id }

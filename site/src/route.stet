@@ -1,7 +1,7 @@
 // Where the herring go when nothing troubles them. Most are in one great school, and the rest are
 // in small shoals that circle it.
 import math { tau }
-import shading { Vec2, cos, direction, sin, smoothstep, sqrt, vec2 }
+import shading { Vec2, cos, direction, sign, sin, smoothstep, sqrt, vec2 }
 import ./space { luck }
 
 const shoal_count = 7
@@ -50,4 +50,10 @@ fn eddies(at: Vec2, time: F32) -> Vec2 {
   }
 
   sum * 1.5
+}
+
+// Where newcomers join the sea. That's just out of sight, at one end of the window or the other.
+pub fn entrance(time: F32, view: Vec2) -> Vec2 {
+  (end, sway) = (sign(sin(time * 0.04 + 1)) * 0.54, sin(time * 0.6) * 0.08 + sin(time * 0.09) * 0.3)
+  space.middle + view * if view.x > view.y { vec2(-end, sway) } else { vec2(sway, -end) }
 }

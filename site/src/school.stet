@@ -12,12 +12,17 @@ import ./space
 
 pub const full_size = 30_000
 
-// A fish has the same number in `stock`, `motions` and `wishes`.
+// The sea is full again about twenty seconds after a catch.
+const newcomers_per_step = 24
+
+// A fish has the same number in `stock`, `motions` and `wishes`. The numbers take turns to be given
+// to newcomers, and `next_turn` is the first of those that are next.
 pub type School {
   pub readonly stock: Stock,
   pub readonly motions: gpu.Buffer<Motion>,
   pub readonly crowd: Crowd,
   wishes: gpu.Buffer<Wish>,
+  next_turn: u32 = 0,
 }
 
 pub fn School.new(size: u16, view: Vec2) -> School {
@@ -49,7 +54,7 @@ pub fn School.step(edit self, curtain: Curtain, time: F32, view: Vec2) {
       time,
     }
 
-    motion.steer(i32(k), herring.is_escaping(), senses)
+    motion.steer(i32(k), herring, senses)
   })
 
   @wishes.each((k, edit wish) => {
@@ -60,4 +65,12 @@ pub fn School.step(edit self, curtain: Curtain, time: F32, view: Vec2) {
   })
 
   @stock.swim(@wishes, curtain.thickness)
+}
+
+pub fn School.lunge(edit self, mouth: Vec2) -> gpu.Value<u32> { @stock.lunge(space.spot_at(mouth)) }
+
+pub fn School.welcome(edit self, entrance: Vec2) {
+  end = @next_turn + newcomers_per_step
+  @stock.welcome(@next_turn, end, space.spot_at(entrance))
+  @next_turn = if end < @motions.size { end } else { 0 }
 }

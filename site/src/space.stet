@@ -2,9 +2,11 @@
 // converts between the two, and chooses what the window shows.
 import shading { Camera2d, Vec2, random, sqrt, vec2 }
 import ./rules/sea { Spot }
+import ./rules/stock
 
 pub const step_seconds: F32 = 1.0 / 60.0
 pub const middle = vec2(sea.side / 2, sea.side / 2)
+pub const mouth_radius: F32 = stock.mouth_radius / sea.ticks_per_unit
 
 // The nearest spot in the sea.
 pub fn spot_at(at: Vec2) -> Spot {

@@ -1,7 +1,9 @@
 // All that moves. The page steps a World 60 times a second, and look/scene.stet draws it.
+import gpu
 import shading { Camera2d }
 import ./curtain { Curtain }
 import ./hunt { Gesture, Hunt }
+import ./route
 import ./school { School }
 import ./space { step_seconds }
 
@@ -21,9 +23,14 @@ pub fn World.time(self) -> F32 { F32(@steps) * step_seconds }
 
 pub fn World.obey(edit self, gesture: Gesture) { @hunt.obey(gesture) }
 
-pub fn World.step(edit self) {
+// If the whale gulps in this step, returns how many fish it caught.
+pub fn World.step(edit self) -> gpu.Value<u32>? {
   @steps += 1
   @hunt.step()
   @curtain.hang(@hunt.net.breath)
   @school.step(@curtain, @time(), @camera.size)
+
+  // The catch can be seen until the mouth has closed, so it isn't replaced till then.
+  if @hunt.phase != :gulping { @school.welcome(route.entrance(@time(), @camera.size)) }
+  if @hunt.has_just_begun(:gulping) { @school.lunge(@hunt.mouth) } else { none }
 }

@@ -3,7 +3,7 @@
 import gpu
 import graphics { RenderPass }
 import math { tau }
-import shading { Quad, Rgb, Rgba, Vec2, direction, floor, fract, mix, rgb, smoothstep }
+import shading { Quad, Rgb, Rgba, Vec2, direction, floor, fract, mix, noise, rgb, smoothstep }
 import ../crowd { Crowd }
 import ../curtain
 import ../rules/breath { Bubble }
@@ -11,29 +11,30 @@ import ../space { luck }
 import ./light { Light }
 import ./sprites
 
-const beads_in_bubble = 26
-const aqua = rgb(0.06, 0.62, 0.6)
+const beads_in_bubble = 56
+const aqua = rgb(0.06, 0.52, 0.58)
 const foam = rgb(0.85, 0.95, 0.95)
-const strained = rgb(1.7, 0.5, 0.08)
+const strained = rgb(2.6, 0.8, 0.05)
 
 // `blur` is a pixel's width, where the bead's radius is 1.
 data Bead { color: Rgba, blur: F32 }
 
-pub fn draw(edit pass: RenderPass, blown: [Bubble], crowd: Crowd, light: Light, pixel_size: F32) {
-  if blown.is_empty() { return }
-  bubbles = gpu.Buffer.of(blown)
+pub fn draw_clouds(edit pass: RenderPass, bubbles: gpu.Buffer<Bubble>, crowd: Crowd, light: Light) {
   sprites.draw(
     edit pass,
-    u16(blown.size),
+    u16(bubbles.size),
     :alpha,
     k => cloud(bubbles.items()[k], crowd, light),
     (point, color) => Rgba { ..color, a: color.a * smoothstep(1, 0, point.length()).powi(2) },
   )
+}
+
+pub fn draw_beads(edit pass: RenderPass, bubbles: gpu.Buffer<Bubble>, light: Light) {
   sprites.draw(
     edit pass,
-    u16(blown.size * beads_in_bubble),
+    u16(bubbles.size * beads_in_bubble),
     :alpha,
-    k => bead(bubbles.items()[k / beads_in_bubble], k % beads_in_bubble, light, pixel_size),
+    k => bead(bubbles.items()[k / beads_in_bubble], k % beads_in_bubble, light),
     (point, one) => one.color_at(point, light.toward_sun),
   )
 }
@@ -45,10 +46,13 @@ fn cloud(bubble: Bubble, crowd: Crowd, light: Light) -> (Quad, Rgba) {
   side = bubble.heading.perpendicular() * 1.8
   crush = max(crowd.patch(bubble.at + side).density, crowd.patch(bubble.at - side).density)
   color = (aqua * light.total()).mix(strained, smoothstep(25, 100, crush / max(vigor, 0.3)))
-  (Quad.square(bubble.at, mix(1.8, 3.6, risen)), color.with_alpha(vigor * 0.42))
+  billow = noise(bubble.at * 0.45 + light.time * 0.5)
+  drift = direction(F32(bubble.number) * 2.4 + light.time) * (risen * 0.7)
+  quad = Quad.square(bubble.at + drift, mix(1.8, 2.6 + billow * 2.6, risen))
+  (quad, color.with_alpha(vigor * vigor * mix(0.5, 0.08 + billow * 0.2, risen)))
 }
 
-fn bead(bubble: Bubble, index: i32, light: Light, pixel_size: F32) -> (Quad, Bead) {
+fn bead(bubble: Bubble, index: i32, light: Light) -> (Quad, Bead) {
   seed = bubble.number *% beads_in_bubble +% index
   climbs = F32(bubble.age) / mix(45, 130, luck(seed, 0))
   height = fract(climbs)
@@ -56,14 +60,14 @@ fn bead(bubble: Bubble, index: i32, light: Light, pixel_size: F32) -> (Quad, Bea
   // A bead starts each climb from a new place, and wobbles outward on its way up.
   way = direction(luck(seed, 1) * tau + floor(climbs) * 2.4)
   wobble = direction(height * 9 + luck(seed, 2) * tau) * 0.12
-  at = bubble.at + way * (luck(seed, 3).pow(0.8) * mix(0.5, 1.9, height)) + wobble
+  at = bubble.at + way * (luck(seed, 3) * mix(0.5, 2.1, height)) + wobble
 
-  radius = mix(0.1, 0.62, luck(seed, 4).powi(5)) * (0.5 + height * 0.7 + height.powi(8) * 0.7)
+  radius = mix(0.05, 0.55, luck(seed, 4).powi(14)) * (0.5 + height * 0.7 + height.powi(8) * 0.7)
   is_left = smoothstep(0, 0.1, curtain.vigor(bubble) - luck(seed, 5) * 0.85)
   color = aqua.mix(foam, 0.25 + height * 0.75) * light.total()
-  alpha = is_left * smoothstep(1, 0.85, height) * smoothstep(-0.05, 0.1, height)
-  reach = radius + pixel_size / 2
-  (Quad.square(at, reach), Bead { color: color.with_alpha(alpha), blur: pixel_size / reach })
+  alpha = is_left * 0.7 * smoothstep(1, 0.85, height) * smoothstep(-0.05, 0.1, height)
+  reach = radius + light.pixel_size / 2
+  (Quad.square(at, reach), Bead { color: color.with_alpha(alpha), blur: light.pixel_size / reach })
 }
 
 // A bead is a bright rim around clear air, with a spark on its sunny side.

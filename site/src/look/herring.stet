@@ -1,6 +1,8 @@
 // Draws the school. A herring's back is dark, and its flanks flash silver when it leans.
 import graphics { RenderPass }
-import shading { Rgb, Rgba, Vec2, abs, mix, noise, rgb, saturate, sin, smoothstep, vec2 }
+import shading {
+  Quad, Rgb, Rgba, Vec2, abs, direction, mix, noise, rgb, saturate, sin, smoothstep, vec2,
+}
 import ../fish { Motion }
 import ../rules/stock { Herring }
 import ../school { School }
@@ -14,26 +16,40 @@ const girth: F32 = 0.42
 // What a pixel needs to know of its fish. `blur` is a pixel's width, where the fish is 2 long.
 data Skin { back: Rgb, flank: Rgb, beat: F32, blur: F32 }
 
-pub fn draw(edit pass: RenderPass, school: School, light: Light, pixel_size: F32) {
+// Drawing the fish in steps of this prime mixes newcomers, whose numbers are close, into all
+// depths.
+const shuffle = 7919
+
+// `mouth` is where any that have just been caught are going.
+pub fn draw(edit pass: RenderPass, school: School, mouth: Vec2, light: Light) {
   count = u16(school.motions.size)
   sprites.draw(
     edit pass,
     count,
     :alpha,
-    fish => {
+    k => {
+      fish = k * shuffle % count
       (herring, motion) = (school.stock.fish.items()[fish], school.motions.items()[fish])
-      if herring.is_caught { return none }
 
-      // The fish are drawn in order, so the first are the deepest.
-      height = (F32(fish) / F32(count)).powi(7)
+      // The first to be drawn are the deepest.
+      height = (F32(k) / F32(count)).powi(7)
       reach = mix(0.4, 0.66, height) * (0.85 + luck(fish, 7) * 0.3)
-      quad = sprites.facing(space.place_of(herring.spot), motion.heading, vec2(1, girth) * reach)
+      quad = try place(herring, motion, reach, mouth)
       (back, flank) = colors(fish, herring, motion, height, light)
       beat = light.time * (11 + luck(fish, 8) * 6)
-      (quad, Skin { back, flank, beat, blur: pixel_size / reach })
+      (quad, Skin { back, flank, beat, blur: light.pixel_size / reach })
     },
     (point, skin) => skin.color_at(point),
   )
+}
+
+// A fish that's caught swirls down the throat, and shrinks to nothing.
+fn place(herring: Herring, motion: Motion, reach: F32, mouth: Vec2) -> Quad? {
+  sunk = smoothstep(0, 1.7, motion.swallowed)
+  if sunk >= 1 { return none }
+  swirl = direction(sunk * reach * 9)
+  at = mouth + (space.place_of(herring.spot) - mouth).rotate(swirl) * (1 - sunk)
+  sprites.facing(at, motion.heading.rotate(swirl), vec2(1, girth) * (reach * (1 - sunk * sunk)))
 }
 
 // Neighbors turn together, so their flanks catch the sun together, and flashes cross the school.
@@ -42,10 +58,10 @@ fn colors(fish: i32, herring: Herring, motion: Motion, height: F32, light: Light
   lean = motion.roll * 2.5 + motion.heading.cross(light.toward_sun) * 0.5
   shimmer = smoothstep(0.5, 0.9, noise(at * 0.13 + vec2(light.time * 0.5, 0)))
   twinkle = saturate(sin(light.time * (0.4 + luck(fish, 9)) + luck(fish, 10) * 99)).powi(400)
-  bolting = smoothstep(0, 40, F32(herring.escape_left))
-  flash = min(smoothstep(0.2, 1.4, max(lean, -0.6 * lean)) + shimmer * 0.35 + twinkle + bolting, 1)
+  terror = smoothstep(0, 40, F32(herring.escape_left)) + min(motion.swallowed * 3, 0.5)
+  flash = min(smoothstep(0.2, 1.4, max(lean, -0.6 * lean)) + shimmer * 0.35 + twinkle + terror, 1)
   shine =
-    (light.sky + light.sun * (0.45 + light.caustics(at) * 0.7)) * (0.07 + height + bolting * 0.2)
+    (light.sky + light.sun * (0.45 + light.caustics(at) * 0.7)) * (0.07 + height + terror * 0.2)
   back = rgb(0.01, 0.06, 0.16).mix(rgb(1, 1.2, 1.3), flash * flash)
   flank = rgb(0.3, 0.56, 0.74).mix(rgb(1.9, 2.1, 2.1), flash)
   depth = mix(4, 0.4, height)

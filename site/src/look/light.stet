@@ -2,11 +2,13 @@
 import shading { Rgb, Vec2, abs, exp, noise, rgb, vec2 }
 
 // `sun` is the direct light and `sky` the light from all around. `water` is the color of the deep.
-pub data Light { time: F32, sun: Rgb, sky: Rgb, water: Rgb, toward_sun: Vec2 }
+// `pixel_size` is in units, and is the width over which a sharp edge should fade.
+pub data Light { time: F32, sun: Rgb, sky: Rgb, water: Rgb, toward_sun: Vec2, pixel_size: F32 }
 
-pub fn Light.at(time: F32) -> Light {
+pub fn Light.at(time: F32, pixel_size: F32) -> Light {
   Light {
     time,
+    pixel_size,
     sun: rgb(1.0, 0.97, 0.86),
     sky: rgb(0.26, 0.52, 0.68),
     water: rgb(0.006, 0.088, 0.115),

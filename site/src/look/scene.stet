@@ -1,8 +1,10 @@
 // Draws the world, from the bottom up.
 import browser
-import graphics { Frame, Sampler }
+import gpu
+import graphics { Frame, RenderPass, Sampler }
 import shading { black, transparent }
 import ../world { World }
+import ./aim
 import ./bubbles
 import ./herring
 import ./light { Light }
@@ -14,8 +16,7 @@ const with_blur = Sampler { repeats: false, most_mipmaps: 6 }
 pub fn draw(world: World, canvas: HTMLCanvasElement) {
   var frame = Frame.new(canvas)
   camera = world.camera
-  pixel_size = camera.size.y / F32(frame.height)
-  light = Light.at(world.time())
+  light = Light.at(world.time(), camera.size.y / F32(frame.height))
 
   // The deep has no fine detail, so a small picture of it will do.
   deep = frame.render_to_texture(320, 320, transparent, (edit pass) => {
@@ -31,13 +32,20 @@ pub fn draw(world: World, canvas: HTMLCanvasElement) {
     (edit pass) => {
       pass.camera = camera
       pass.fill(pixel => deep.sample(pixel.uv).rgb())
-      herring.draw(edit pass, world.school, light, pixel_size)
-      bubbles.draw(edit pass, world.hunt.net.breath.bubbles, world.school.crowd, light, pixel_size)
+      draw_swimmers(edit pass, world, light)
     },
   )
 
   frame.render_to_screen(black, (edit pass) => {
     pass.camera = camera
     pass.fill(pixel => water.surface(pixel.uv, pixel.position_2d(), camera.size, below, light))
+    aim.draw(edit pass, world.hunt, light.time)
   })
+}
+
+fn draw_swimmers(edit pass: RenderPass, world: World, light: Light) {
+  blown = gpu.Buffer.of(world.hunt.net.breath.bubbles)
+  bubbles.draw_clouds(edit pass, blown, world.school.crowd, light)
+  herring.draw(edit pass, world.school, world.hunt.mouth, light)
+  bubbles.draw_beads(edit pass, blown, light)
 }
