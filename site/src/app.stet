@@ -5,6 +5,8 @@ import graphics
 import shading { Camera2d }
 import ./input
 import ./look/scene
+import ./overlay { Overlay }
+import ./score
 import ./space
 import ./world { World }
 
@@ -46,10 +48,11 @@ task play {
     world.camera = fit(canvas)
     for gesture in input.take_gestures() { world.obey(gesture) }
     while unspent >= step_ms {
-      _ = world.step()
+      if world.step() is some(mouthful) { score.record(mouthful) }
       unspent -= step_ms
     }
 
+    score.follow(world)
     scene.draw(world, canvas)
   }
 }
@@ -67,6 +70,8 @@ view Page() {
     ></canvas>
     if @has_gpu == false {
       <p class="alert">"This page needs a browser that has WebGPU."</p>
+    } else {
+      <Overlay/>
     }
   </main>
 }

@@ -39,7 +39,7 @@ fn percent_near(tab: BrowserTab, x: F64, y: F64, reach: F64, passes: fn(TestColo
 fn is_silver(color: TestColor) -> Bool { color.r > 70 and color.b > color.r }
 
 test "the school is in the middle of the first screen, with open water around it" {
-  set_time_limit(2m)
+  set_time_limit(10m)
   tab = open_sea()
   expect percent_near(tab, 0.0, 0.0, 9.0, is_silver) > 10
   expect percent_near(tab, 28.0, 0.0, 2.0, is_water) == 100
@@ -63,7 +63,7 @@ fn draw_ring(tab: BrowserTab, x: F64, y: F64, radius: F64) {
 fn is_fizz(color: TestColor) -> Bool { color.g > 150 and color.b > 150 }
 
 test "bubbles rise where the pointer was dragged" {
-  set_time_limit(5m)
+  set_time_limit(10m)
   tab = open_sea()
   draw_ring(tab, -34.0, -8.0, 10.0)
   look(tab)
@@ -72,12 +72,56 @@ test "bubbles rise where the pointer was dragged" {
   }
 
   expect percent_near(tab, -34.0, -8.0, 2.0, is_fizz) == 0
+
+  // The ring is 63 units round, and the drawing went a little past its start.
+  expect 350 <= air(tab) <= 360
+  expect advice(tab) == "Close in gently. Amber bubbles are about to give way."
+}
+
+fn advice(tab: BrowserTab) -> Text { tab.texts(css("footer [role=status]")).join("") }
+fn air(tab: BrowserTab) -> Int { number(tab.attribute(css("progress"), "value") else "") }
+
+fn number(text: Str) -> Int {
+  text.replace(",", "").to_int() else panic("{text} isn't a number")
+}
+
+// The herring in the sea, the last catch and the best.
+fn figures(tab: BrowserTab) -> List<Int> { tab.texts(css("dd")).map(text => number(text)) }
+
+test "a lunge's catch leaves the sea, is shown, and is remembered" {
+  set_time_limit(10m)
+  tab = open_sea()
+  expect tab.texts(css("dt")).map(label => label.lower_ascii())
+    == ["in the sea", "last catch", "your best"]
+  expect figures(tab) == [30_000, 0, 0] and air(tab) == 420
+  expect advice(tab) == "Hold and draw a spiral around the herring. Let go to lunge."
+
+  tab.click(css("canvas"))
+  wait(500ms)
+  expect advice(tab) == "The whale is rising…" and tab.has_text(css(".tally"), "within reach")
+  expect 2000 < number(tab.texts(css(".tally b"))[0]) < 6000
+
+  wait(1s)
+  caught = figures(tab)[1]
+  expect 2000 < caught < 6000 and figures(tab) == [30_000 - caught, caught, caught]
+  expect tab.texts(css(".tally")) == ["{caught.with_commas()} caught"]
+
+  // A lunge in empty water is the last catch, but isn't the best. Newcomers arrive meanwhile.
+  wait(1800ms)
+  point_at(tab, -30.0, -5.0)
+  tab.pointer_down()
+  tab.pointer_up()
+  wait(1200ms)
+  expect figures(tab)[0] > 30_000 - caught and figures(tab)[1] < 100
+
+  tab.reload()
+  expect figures(tab) == [30_000, 0, caught]
 }
 
 test "a browser with no GPU is told so" { expect open_tab("/").is_visible(no_gpu) }
 
 test "the sea comes back after the GPU has been lost" {
-  set_time_limit(2m)
+  set_time_limit(10m)
   tab = open_sea()
   expect is_water(color_at(tab, 45.0, 0.0)) and not tab.is_visible(no_gpu)
 

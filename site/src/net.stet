@@ -1,6 +1,6 @@
 // Turns the pointer's path into bubbles, and finds the middle of the net that they make.
 import math { tau }
-import shading { Vec2, clamp, vec2 }
+import shading { Vec2, clamp, mix, vec2 }
 import ./rules/breath { Breath }
 import ./space { step_seconds }
 
@@ -9,15 +9,22 @@ import ./space { step_seconds }
 const steady_speed = 40
 
 // `tip` trails the pointer, which smooths out the corners between its reports. `travelled` is how
-// far the tip has come since the last bubble.
-pub type Net { pub readonly breath: Breath, pub readonly tip: Vec2, travelled: F32 = 0 }
+// far the tip has come since the last bubble. `speed` is an average, so that a pointer which
+// reports in jerks doesn't seem hasty.
+pub type Net {
+  pub readonly breath: Breath,
+  pub readonly tip: Vec2,
+  travelled: F32 = 0,
+  speed: F32 = 0,
+}
 
 pub fn Net.new(start: Vec2) -> Net { Net { breath: Breath(), tip: start } }
 
 pub fn Net.draw_toward(edit self, pointer: Vec2) {
   stride = (pointer - @tip) * 0.3
   heading = stride.normalize() else return
-  spacing = clamp(stride.length() / step_seconds / steady_speed, 1, 6)
+  @speed = mix(@speed, stride.length() / step_seconds, 0.15)
+  spacing = clamp(@speed / steady_speed, 1, 6)
   @tip += stride
   @travelled = min(@travelled, spacing) + stride.length()
   while @travelled >= spacing and @breath.air > 0 {

@@ -31,5 +31,5 @@ test "a pointer that's still uses no air, and the eye is under it" {
 
 test "a steady line has a bubble for each unit, and a hasty one has far fewer" {
   expect line_in(200).breath.bubbles.size == 98
-  expect line_in(40).breath.bubbles.size < 30
+  expect line_in(40).breath.bubbles.size == 33
 }

@@ -59,6 +59,11 @@ fn is_in_mouth(spot: Spot, mouth: Spot) -> Bool {
   across * across + down * down <= mouth_radius * mouth_radius
 }
 
+// How many fish a lunge here would catch.
+pub fn Stock.count_within(self, mouth: Spot) -> gpu.Value<u32> {
+  @fish.count(herring => not herring.is_caught and is_in_mouth(herring.spot, mouth))
+}
+
 // Returns how many fish were caught.
 pub fn Stock.lunge(edit self, mouth: Spot) -> gpu.Value<u32> {
   claim @fish.size == old @fish.size
@@ -67,7 +72,7 @@ pub fn Stock.lunge(edit self, mouth: Spot) -> gpu.Value<u32> {
       == if is_within(before.spot, mouth) { Herring { ..before, is_caught: true } } else { before }
   }
 
-  mouthful = @fish.count(herring => not herring.is_caught and is_in_mouth(herring.spot, mouth))
+  mouthful = @count_within(mouth)
   @fish.each((_, edit herring) => {
     if is_in_mouth(herring.spot, mouth) { herring.is_caught = true }
   })

@@ -1,0 +1,43 @@
+// The words and numbers that lie over the sea.
+import ./rules/breath
+import ./score
+
+// This many escaping fish are a breakout, and not just a few strays.
+const breakout = 1500
+
+fn advice() -> Text {
+  match score.phase {
+    :cruising | :giving_up => "Hold and draw a spiral around the herring. Let go to lunge."
+    :blowing if score.escaping >= breakout => "They're bursting through!"
+    :blowing if score.air == 0 => "Out of breath. Let go!"
+    :blowing => "Close in gently. Amber bubbles are about to give way."
+    :rising => "The whale is rising…"
+    :gulping => "Gulp!"
+  }
+}
+
+pub view Overlay() {
+  <header>
+    <h1>"The Bubble Net"</h1>
+    <dl>
+      <Figure label="In the sea" count={score.in_sea}/>
+      <Figure label="Last catch" count={score.last_catch else 0}/>
+      <Figure label="Your best" count={score.best_catch}/>
+    </dl>
+  </header>
+  <footer>
+    if score.phase is :blowing | :rising {
+      <p class="tally"><b>{score.in_reach.with_commas()}</b>" within reach"</p>
+    } else if score.phase == :gulping
+        and not score.record.running
+        and score.last_catch is some(caught) {
+      <p class="tally caught"><b>{caught.with_commas()}</b>" caught"</p>
+    }
+    <p role="status">{advice()}</p>
+    <label>"Breath" <progress max={breath.capacity} value={score.air}></progress></label>
+  </footer>
+}
+
+view Figure(label: Str, count: Int) {
+  <div><dt>{label}</dt><dd>{count.with_commas()}</dd></div>
+}

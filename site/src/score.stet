@@ -1,0 +1,51 @@
+// The figures that the page shows. Those about fish are counted on the GPU, so they come a moment
+// late.
+import gpu
+import storage
+import ./hunt { Phase }
+import ./rules/breath
+import ./school
+import ./space
+import ./world { World }
+
+pub var phase = Phase.cruising
+pub var air: Int = breath.capacity
+pub var in_sea: Int = school.full_size
+pub var in_reach = 0
+pub var escaping = 0
+pub var last_catch: Int? = none
+
+live saved_best = storage.slot("best catch", 0)
+pub live best_catch = @saved_best.value
+
+pub fn follow(world: World) {
+  @phase = world.hunt.phase
+  @air = if @phase == :cruising { breath.capacity } else { world.hunt.net.breath.air }
+  if show_counts.running { return }
+
+  stock = world.school.stock
+  show_counts(
+    stock.fish.count(herring => not herring.is_caught),
+    stock.count_within(space.spot_at(world.hunt.mouth)),
+    stock.fish.count(herring => herring.is_escaping()),
+  )
+}
+
+action show_counts(swimming: gpu.Value<u32>, within: gpu.Value<u32>, fleeing: gpu.Value<u32>) {
+  skip if running
+
+  @in_sea = await swimming.read()
+  @in_reach = await within.read()
+  @escaping = await fleeing.read()
+
+  // Numbers that changed on every frame couldn't be read.
+  await sleep(200ms)
+}
+
+pub action record(mouthful: gpu.Value<u32>) {
+  queue if running
+
+  caught = Int(await mouthful.read())
+  @last_catch = caught
+  @saved_best.change(it => it = max(it, caught))
+}
