@@ -118,6 +118,31 @@ test "a lunge's catch leaves the sea, is shown, and is remembered" {
   expect figures(tab) == [30_000, 0, caught]
 }
 
+fn is_whale(color: TestColor) -> Bool { color.r < 50 and color.g < 72 and color.b < 90 }
+fn is_flipper(color: TestColor) -> Bool { color.r > 80 and color.g > 150 and color.b > 150 }
+fn is_pink(color: TestColor) -> Bool { color.r > 170 and color.g < 150 and color.b < 160 }
+fn is_gold(color: TestColor) -> Bool { color.r > 180 and color.r > color.b + 20 and color.g > 170 }
+
+test "the whale cruises by, and comes up open-mouthed inside the ring that was aimed" {
+  set_time_limit(10m)
+  tab = open_sea()
+  expect percent_near(tab, -32.0, -8.0, 1.0, is_whale) > 70
+  expect percent_near(tab, -39.0, -11.5, 0.5, is_flipper) > 70
+
+  point_at(tab, -40.0, 16.0)
+  tab.pointer_down()
+  tab.pointer_up()
+  look(tab)
+  expect percent_near(tab, -46.0, 16.0, 0.8, is_gold) > 2
+  expect percent_near(tab, -40.0, 16.0, 3.0, color => is_gold(color) or is_pink(color)) == 0
+
+  wait(900ms)
+  look(tab)
+  expect percent_near(tab, -40.0, 16.0, 3.0, is_pink) > 1
+  expect percent_near(tab, -40.0, 16.0, 3.0, is_water) == 0
+  expect percent_near(tab, -39.0, -11.5, 0.5, is_water) == 100
+}
+
 test "a browser with no GPU is told so" { expect open_tab("/").is_visible(no_gpu) }
 
 test "the sea comes back after the GPU has been lost" {

@@ -24,8 +24,9 @@ pub data Motion {
   swallowed: F32 = 0,
 }
 
-// `course` is the velocity that the fish would have on a quiet day.
-pub data Senses { course: Vec2, patch: Patch, sight: Sight, dread: Dread, time: F32 }
+// `course` is the velocity that the fish would have on a quiet day, and `shove` is the push that it
+// gets from the whale.
+pub data Senses { course: Vec2, patch: Patch, sight: Sight, dread: Dread, shove: Vec2, time: F32 }
 
 pub fn Motion.steer(edit self, fish: i32, herring: Herring, senses: Senses) {
   if herring.is_caught {
@@ -43,8 +44,8 @@ pub fn Motion.steer(edit self, fish: i32, herring: Herring, senses: Senses) {
   @alarm = mix(@alarm, unrest, if unrest > @alarm { 0.04 } else { 0.008 })
 
   whim = direction(luck(fish, 4) * 99 + sin(senses.time * (0.5 + luck(fish, 5))) * 3) * 2.5
-  push = if herring.is_escaping() { @bolting(senses.patch) } else { @schooling(senses) }
-  @velocity = limited(@velocity + (whim + push) * step_seconds, top_speed)
+  push = if herring.is_escaping() { @bolting(fish, senses.patch) } else { @schooling(senses) }
+  @velocity = limited(@velocity + (whim + push + senses.shove) * step_seconds, top_speed)
   @turn()
 }
 
@@ -61,12 +62,14 @@ fn Motion.schooling(self, senses: Senses) -> Vec2 {
   keeping_course + keeping_step + keeping_apart + keeping_close + shying + following
 }
 
-// An escaping fish is past caring about dread, and races along with the others that are.
-fn Motion.bolting(self, patch: Patch) -> Vec2 {
+// An escaping fish is past caring about dread, and races along with the others that are. Some are
+// quicker than others, which draws them out into a stream.
+fn Motion.bolting(self, fish: i32, patch: Patch) -> Vec2 {
   way = (
     @velocity + limited(patch.escape, 12) + limited(patch.thinning * 0.1, 8)
   ).normalize_or_zero()
-  (way * escape_speed - @velocity) * 6
+  speed = escape_speed * (0.6 + luck(fish, 11) * 0.6)
+  (way * speed - @velocity) * 6 + limited(patch.thinning, 25)
 }
 
 // The body swings round to follow the velocity, and leans as it does.

@@ -27,7 +27,9 @@ pub fn start(fish: i32, view: Vec2) -> Vec2 {
   home = home_of(fish, 0, view)
   angle = luck(fish, 2) * tau
   lobes = 1 + sin(angle * 2 + 0.6) * 0.25 + sin(angle * 3) * 0.14
-  home.center + direction(angle) * (sqrt(luck(fish, 3)) * home.radius * lobes)
+  home.center + direction(angle) * (
+    (sqrt(luck(fish, 3)) + luck(fish, 3).powi(60) * 0.2) * home.radius * lobes
+  )
 }
 
 // The velocity that keeps a fish with its school.

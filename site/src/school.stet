@@ -9,6 +9,7 @@ import ./route
 import ./rules/crossing { Neighbors, Wish }
 import ./rules/stock { Stock }
 import ./space
+import ./whale { Whale }
 
 pub const full_size = 30_000
 
@@ -41,7 +42,7 @@ pub fn School.new(size: u16, view: Vec2) -> School {
   }
 }
 
-pub fn School.step(edit self, curtain: Curtain, time: F32, view: Vec2) {
+pub fn School.step(edit self, curtain: Curtain, whale: Whale, time: F32, view: Vec2) {
   @crowd.count(@stock.fish, @motions)
   @motions.each((k, edit motion) => {
     herring = @stock.fish.items()[k]
@@ -51,6 +52,7 @@ pub fn School.step(edit self, curtain: Curtain, time: F32, view: Vec2) {
       patch: @crowd.patch(at),
       sight: @crowd.sight(at),
       dread: curtain.dread_at(at),
+      shove: whale.shove(at),
       time,
     }
 

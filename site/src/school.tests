@@ -29,7 +29,7 @@ fn offsets(school: School) -> List<Vec2> {
 fn after_steps(steps: u16, radius: F32, gap: F32 = 0) -> School {
   (start, curtain) = penned(radius, gap)
   var school = start
-  for k in 0..steps { school.step(curtain, F32(k) / 60, view) }
+  for k in 0..steps { school.step(curtain, Whale(view), F32(k) / 60, view) }
   school
 }
 

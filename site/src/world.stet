@@ -6,17 +6,25 @@ import ./hunt { Gesture, Hunt }
 import ./route
 import ./school { School }
 import ./space { step_seconds }
+import ./whale { Whale }
 
 pub type World {
   pub camera: Camera2d,
   pub readonly school: School,
   pub readonly hunt: Hunt,
+  pub readonly whale: Whale,
   curtain: Curtain,
   steps: Int = 0,
 }
 
 pub fn World.new(camera: Camera2d) -> World {
-  World { camera, school: School(school.full_size, camera.size), hunt: Hunt(), curtain: Curtain() }
+  World {
+    camera,
+    school: School(school.full_size, camera.size),
+    hunt: Hunt(),
+    whale: Whale(camera.size),
+    curtain: Curtain(),
+  }
 }
 
 pub fn World.time(self) -> F32 { F32(@steps) * step_seconds }
@@ -27,8 +35,9 @@ pub fn World.obey(edit self, gesture: Gesture) { @hunt.obey(gesture) }
 pub fn World.step(edit self) -> gpu.Value<u32>? {
   @steps += 1
   @hunt.step()
+  @whale.step(@hunt, @camera.size)
   @curtain.hang(@hunt.net.breath)
-  @school.step(@curtain, @time(), @camera.size)
+  @school.step(@curtain, @whale, @time(), @camera.size)
 
   // The catch can be seen until the mouth has closed, so it isn't replaced till then.
   if @hunt.phase != :gulping { @school.welcome(route.entrance(@time(), @camera.size)) }

@@ -62,7 +62,8 @@ fn bead(bubble: Bubble, index: i32, light: Light) -> (Quad, Bead) {
   wobble = direction(height * 9 + luck(seed, 2) * tau) * 0.12
   at = bubble.at + way * (luck(seed, 3) * mix(0.5, 2.1, height)) + wobble
 
-  radius = mix(0.05, 0.55, luck(seed, 4).powi(14)) * (0.5 + height * 0.7 + height.powi(8) * 0.7)
+  radius = (0.04 + luck(seed, 4).powi(4) * 0.11 + luck(seed, 4).powi(50) * 0.4)
+    * (0.5 + height * 0.7 + height.powi(8) * 0.7)
   is_left = smoothstep(0, 0.1, curtain.vigor(bubble) - luck(seed, 5) * 0.85)
   color = aqua.mix(foam, 0.25 + height * 0.75) * light.total()
   alpha = is_left * 0.7 * smoothstep(1, 0.85, height) * smoothstep(-0.05, 0.1, height)

@@ -7,6 +7,7 @@ import ../world { World }
 import ./aim
 import ./bubbles
 import ./herring
+import ./humpback
 import ./light { Light }
 import ./water
 
@@ -46,6 +47,8 @@ pub fn draw(world: World, canvas: HTMLCanvasElement) {
 fn draw_swimmers(edit pass: RenderPass, world: World, light: Light) {
   blown = gpu.Buffer.of(world.hunt.net.breath.bubbles)
   bubbles.draw_clouds(edit pass, blown, world.school.crowd, light)
+  humpback.draw(edit pass, world.whale, :whole, light)
   herring.draw(edit pass, world.school, world.hunt.mouth, light)
   bubbles.draw_beads(edit pass, blown, light)
+  humpback.draw(edit pass, world.whale, :emerged, light)
 }

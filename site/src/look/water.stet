@@ -1,6 +1,6 @@
 // The deep water behind everything, and the surface that it's all seen through.
 import graphics { Texture }
-import shading { Rgb, Vec2, clamp, cos, direction, noise, rgb, smoothstep, vec2 }
+import shading { Rgb, Vec2, cos, direction, noise, rgb, smoothstep, vec2 }
 import ../space
 import ./light { Light, film }
 
@@ -34,7 +34,7 @@ fn swell(at: Vec2, time: F32) -> Vec2 {
 // `below` is a picture of all that's under water, and `size` is how much of the sea it shows.
 pub fn surface(uv: Vec2, at: Vec2, size: Vec2, below: Texture, light: Light) -> Rgb {
   slope = swell(at, light.time)
-  bent = (uv + slope * 0.22 / size).map(part => clamp(part, 0.002, 0.998))
+  bent = uv + slope * 0.22 / size
   haze = (below.sample(bent, 3) + below.sample(bent, 5)).rgb()
   vignette = 1.1 - (uv - 0.5).length_squared() * 0.9
   film((below.sample(bent).rgb() * 0.85 + haze * 0.11 + reflection(at, slope, light)) * vignette)
