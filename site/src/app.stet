@@ -37,6 +37,7 @@ fn fit(canvas: HTMLCanvasElement) -> Camera2d {
 task play {
   run while @has_gpu == true and @screen is some(canvas)
 
+  wants_stillness = window.match_media("(prefers-reduced-motion: reduce)")
   var world = World(fit(canvas))
   var last_frame = await Window.next_frame(), unspent = step_ms / 4.0
   loop {
@@ -53,7 +54,7 @@ task play {
     }
 
     score.follow(world)
-    scene.draw(world, canvas)
+    scene.draw(world, canvas, not wants_stillness.matches)
   }
 }
 

@@ -121,6 +121,7 @@ test "a lunge's catch leaves the sea, is shown, and is remembered" {
 fn is_whale(color: TestColor) -> Bool { color.r < 50 and color.g < 72 and color.b < 90 }
 fn is_flipper(color: TestColor) -> Bool { color.r > 80 and color.g > 150 and color.b > 150 }
 fn is_pink(color: TestColor) -> Bool { color.r > 170 and color.g < 150 and color.b < 160 }
+fn is_white(color: TestColor) -> Bool { min(color.r, min(color.g, color.b)) > 170 }
 fn is_gold(color: TestColor) -> Bool { color.r > 180 and color.r > color.b + 20 and color.g > 170 }
 
 test "the whale cruises by, and comes up open-mouthed inside the ring that was aimed" {
@@ -141,6 +142,11 @@ test "the whale cruises by, and comes up open-mouthed inside the ring that was a
   expect percent_near(tab, -40.0, 16.0, 3.0, is_pink) > 1
   expect percent_near(tab, -40.0, 16.0, 3.0, is_water) == 0
   expect percent_near(tab, -39.0, -11.5, 0.5, is_water) == 100
+
+  // Foam spreads out around the mouth.
+  wait(500ms)
+  look(tab)
+  expect percent_near(tab, -52.0, 22.0, 2.0, is_white) > 20
 }
 
 test "a browser with no GPU is told so" { expect open_tab("/").is_visible(no_gpu) }

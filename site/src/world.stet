@@ -6,6 +6,7 @@ import ./hunt { Gesture, Hunt }
 import ./route
 import ./school { School }
 import ./space { step_seconds }
+import ./splash { Splash }
 import ./whale { Whale }
 
 pub type World {
@@ -13,6 +14,7 @@ pub type World {
   pub readonly school: School,
   pub readonly hunt: Hunt,
   pub readonly whale: Whale,
+  pub readonly splashes: List<Splash> = [],
   curtain: Curtain,
   steps: Int = 0,
 }
@@ -36,10 +38,13 @@ pub fn World.step(edit self) -> gpu.Value<u32>? {
   @steps += 1
   @hunt.step()
   @whale.step(@hunt, @camera.size)
+  splash.settle(edit @splashes)
   @curtain.hang(@hunt.net.breath)
   @school.step(@curtain, @whale, @time(), @camera.size)
 
   // The catch can be seen until the mouth has closed, so it isn't replaced till then.
   if @hunt.phase != :gulping { @school.welcome(route.entrance(@time(), @camera.size)) }
-  if @hunt.has_just_begun(:gulping) { @school.lunge(@hunt.mouth) } else { none }
+  if not @hunt.has_just_begun(:gulping) { return none }
+  @splashes.push(Splash { at: @hunt.mouth, heading: @whale.heading })
+  @school.lunge(@hunt.mouth)
 }

@@ -14,7 +14,7 @@ import ./sprites
 const beads_in_bubble = 56
 const aqua = rgb(0.06, 0.52, 0.58)
 const foam = rgb(0.85, 0.95, 0.95)
-const strained = rgb(2.6, 0.8, 0.05)
+const strained = rgb(2.4, 0.95, 0.04)
 
 // `blur` is a pixel's width, where the bead's radius is 1.
 data Bead { color: Rgba, blur: F32 }

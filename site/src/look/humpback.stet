@@ -37,8 +37,8 @@ pub fn draw(edit pass: RenderPass, whale: Whale, part: Part, light: Light) {
 fn color_at(point: Vec2, whale: Whale, is_whole: Bool, light: Light) -> Rgba {
   // The body looks shorter as it tips down behind the head.
   level = straightened(point, whale.bend)
-  at = vec2(level.x + min(level.x + 7, 0) * whale.pitch * 0.55, level.y)
-  depth = whale.depth + max(-3 - at.x, 0) * (0.06 + whale.pitch * 0.5) + at.y * at.y * 0.018
+  at = vec2(level.x + min(level.x + 7, 0) * whale.pitch * 0.35, level.y)
+  depth = whale.depth + max(-6 - at.x, 0) * (0.07 + whale.pitch * 0.3) + at.y * at.y * 0.018
   sun = vec2(light.toward_sun.dot(whale.heading), whale.heading.cross(light.toward_sun))
   blur = light.pixel_size + max(depth, 0) * 0.028
   brush = Brush { at, blur, sun, gape: whale.gape, stroke: whale.stroke }
@@ -117,14 +117,16 @@ fn Brush.lower_jaw(self, edit paint: Rgba, has_floor: Bool) {
   open = smoothstep(0, 0.8, @gape)
   size = vec2(4.3, 1.8).mix(vec2(mouth_radius, mouth_radius), open)
   outside = ((@at / size).length() - 1) * size.y
-  bulge = 0.6 + open * (0.5 + smoothstep(7, 0, abs(@at.x + 1.5)) * 1.4)
-  pleats = slate.mix(ivory * 0.55, smoothstep(-0.6, 0.4, sin(outside / bulge * 30)))
-  paint =
-    paint.mix((pleats * (1.2 - outside / bulge * 0.8)).opaque(), @cover(bulge - outside) * open)
+  bulge = 0.6 + open * smoothstep(9, 0, abs(@at.x + 3)) * 2.1
+  around = outside / bulge
+  pleats = slate.mix(ivory * 0.3, smoothstep(0, 0.9, sin(around * 24)) * smoothstep(0.25, 0.6, around))
+  sides = smoothstep(3, 4.6, abs(@at.y) + max(@at.x + 3, 0))
+  paint = paint.mix(pleats.opaque(), @cover(bulge - outside) * open * sides)
 
-  barnacles = smoothstep(0.62, 0.75, noise(@at * 3.5)) * smoothstep(2, 6, @at.x)
-  lip = @rounded(@hide().mix(ivory, barnacles), (outside - 0.35) / 0.45)
-  paint = paint.mix(lip.opaque(), @cover(0.7 - outside) * saturate(@gape * 8))
+  chin = 0.7 + open * smoothstep(4.5, -1, abs(@at.y)) * saturate(@at.x) * 1.5
+  barnacles = smoothstep(0.6, 0.8, noise(@at * 4)) * smoothstep(0.6, 1.6, outside)
+  lip = @rounded(@hide().mix(ivory * 0.6, barnacles), outside / chin * 1.6 - 0.8)
+  paint = paint.mix(lip.opaque(), @cover(chin - outside) * saturate(@gape * 8) * sides)
 
   from_gullet = (@at + vec2(1.5, 0)).length()
   tongue = pink * (0.02 + smoothstep(1, 8, from_gullet) * (0.25 + noise(@at * vec2(0.4, 2)) * 0.2))
@@ -134,9 +136,9 @@ fn Brush.lower_jaw(self, edit paint: Rgba, has_floor: Bool) {
 
 // The narrow upper jaw tips back as it opens, and shows a pink palate between racks of baleen.
 fn Brush.upper_jaw(self, edit paint: Rgba) {
-  tip = mix(4.9, -0.6, @gape)
+  tip = mix(4.9, 0.2, @gape)
   along = saturate((@at.x + 7) / (tip + 7))
-  half_width = (2.7 + @gape * 0.5) * sqrt(1 - along.powi(3))
+  half_width = (2.7 + @gape * (1.3 - along * 2)) * sqrt(1 - along.powi(3))
   inside = min(half_width - abs(@at.y), tip - @at.x)
   joined = smoothstep(-7.5, -5.5, @at.x)
 
@@ -149,7 +151,7 @@ fn Brush.upper_jaw(self, edit paint: Rgba) {
 
   top = @rounded(@hide() * @knobs(), @at.y / max(half_width + 0.6, 0.1))
   palate = (combed * 0.5).mix(pink, smoothstep(0.75, 0.5, abs(@at.y) + along * 0.3))
-  underside = smoothstep(0, 0.12, along - 1.25 + @gape)
+  underside = smoothstep(0, 0.12, along - 1.1 + @gape * 0.7)
   paint = paint.mix(top.mix(palate, underside).opaque(), @cover(inside) * joined)
 }
 

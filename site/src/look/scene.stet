@@ -2,10 +2,13 @@
 import browser
 import gpu
 import graphics { Frame, RenderPass, Sampler }
-import shading { black, transparent }
+import shading { Camera2d, black, smoothstep, transparent }
+import ../hunt { Hunt, gulping_steps, rising_steps }
+import ../splash
 import ../world { World }
 import ./aim
 import ./bubbles
+import ./foam
 import ./herring
 import ./humpback
 import ./light { Light }
@@ -14,9 +17,12 @@ import ./water
 // The smaller copies of a picture serve as its blur.
 const with_blur = Sampler { repeats: false, most_mipmaps: 6 }
 
-pub fn draw(world: World, canvas: HTMLCanvasElement) {
+// The share of the view's width that's given up to watch a lunge.
+const closest_lean: F32 = 0.3
+
+pub fn draw(world: World, canvas: HTMLCanvasElement, may_zoom: Bool) {
   var frame = Frame.new(canvas)
-  camera = world.camera
+  camera = if may_zoom { leaning_in(world.camera, world.hunt) } else { world.camera }
   light = Light.at(world.time(), camera.size.y / F32(frame.height))
 
   // The deep has no fine detail, so a small picture of it will do.
@@ -37,9 +43,13 @@ pub fn draw(world: World, canvas: HTMLCanvasElement) {
     },
   )
 
+  latest = world.splashes.last() else splash.settled
   frame.render_to_screen(black, (edit pass) => {
     pass.camera = camera
-    pass.fill(pixel => water.surface(pixel.uv, pixel.position_2d(), camera.size, below, light))
+    pass.fill(pixel => {
+      at = pixel.position_2d()
+      water.surface(pixel.uv, at, camera.size, foam.ripples(latest, at), below, light)
+    })
     aim.draw(edit pass, world.hunt, light.time)
   })
 }
@@ -50,5 +60,21 @@ fn draw_swimmers(edit pass: RenderPass, world: World, light: Light) {
   humpback.draw(edit pass, world.whale, :whole, light)
   herring.draw(edit pass, world.school, world.hunt.mouth, light)
   bubbles.draw_beads(edit pass, blown, light)
+  for one in world.splashes { foam.draw_foam(edit pass, one, light) }
   humpback.draw(edit pass, world.whale, :emerged, light)
+  for one in world.splashes { foam.draw_spray(edit pass, one, light) }
+}
+
+// The camera moves in on a lunge, and is back by the time that the pointer can draw again.
+fn leaning_in(camera: Camera2d, hunt: Hunt) -> Camera2d {
+  nearness = match hunt.phase {
+    :rising => smoothstep(0, rising_steps, F32(hunt.steps))
+    :gulping => smoothstep(gulping_steps, 45, F32(hunt.steps))
+    else => 0
+  }
+
+  Camera2d {
+    top_left: camera.top_left.mix(hunt.mouth, nearness * closest_lean),
+    size: camera.size * (1 - nearness * closest_lean),
+  }
 }

@@ -32,9 +32,10 @@ fn swell(at: Vec2, time: F32) -> Vec2 {
 }
 
 // `below` is a picture of all that's under water, and `size` is how much of the sea it shows.
-pub fn surface(uv: Vec2, at: Vec2, size: Vec2, below: Texture, light: Light) -> Rgb {
-  slope = swell(at, light.time)
-  bent = uv + slope * 0.22 / size
+// `ripple` is a slope that's added to the swell's.
+pub fn surface(uv: Vec2, at: Vec2, size: Vec2, ripple: Vec2, below: Texture, light: Light) -> Rgb {
+  slope = swell(at, light.time) + ripple
+  bent = uv + slope * 0.35 / size
   haze = (below.sample(bent, 3) + below.sample(bent, 5)).rgb()
   vignette = 1.1 - (uv - 0.5).length_squared() * 0.9
   film((below.sample(bent).rgb() * 0.85 + haze * 0.11 + reflection(at, slope, light)) * vignette)
@@ -44,5 +45,5 @@ pub fn surface(uv: Vec2, at: Vec2, size: Vec2, below: Texture, light: Light) -> 
 fn reflection(at: Vec2, slope: Vec2, light: Light) -> Rgb {
   mirror_slope = light.toward_sun * 0.72 - (at - space.middle) * 0.0062
   miss = (slope - mirror_slope).length()
-  light.sky * (smoothstep(0.95, 0, miss).powi(3) * 0.1) + light.sun * smoothstep(0.045, 0.01, miss)
+  light.sky * (smoothstep(0.95, 0, miss).powi(3) * 0.1) + light.sun * (smoothstep(0.07, 0, miss).powi(2) * 0.6)
 }
