@@ -49,7 +49,7 @@ task play {
     world.camera = fit(canvas)
     for gesture in input.take_gestures() { world.obey(gesture) }
     while unspent >= step_ms {
-      if world.step() is some(mouthful) { score.record(mouthful) }
+      if world.step() is some(mouthful) { score.record(mouthful, not world.is_on_its_own) }
       unspent -= step_ms
     }
 

@@ -149,6 +149,18 @@ test "the whale cruises by, and comes up open-mouthed inside the ring that was a
   expect percent_near(tab, -52.0, 22.0, 2.0, is_white) > 20
 }
 
+test "the whale draws a net on its own, and its catch isn't the viewer's best" {
+  set_time_limit(20m)
+  tab = open_sea()
+  wait(16s)
+  look(tab)
+  expect advice(tab) == "The whale is hunting on its own. Press to take over."
+  expect percent_near(tab, -1.0, 5.0, 4.0, is_fizz) > 30
+
+  wait(2s)
+  expect figures(tab)[1] > 15_000 and figures(tab)[2] == 0
+}
+
 test "a browser with no GPU is told so" { expect open_tab("/").is_visible(no_gpu) }
 
 test "the sea comes back after the GPU has been lost" {

@@ -8,6 +8,7 @@ const breakout = 1500
 fn advice() -> Text {
   match score.phase {
     :cruising | :giving_up => "Hold and draw a spiral around the herring. Let go to lunge."
+    :blowing if score.is_on_its_own => "The whale is hunting on its own. Press to take over."
     :blowing if score.escaping >= breakout => "They're bursting through!"
     :blowing if score.air == 0 => "Out of breath. Let go!"
     :blowing => "Close in gently. Amber bubbles are about to give way."

@@ -11,10 +11,13 @@ const share_in_shoals: F32 = 0.06
 data Home { center: Vec2, radius: F32 }
 
 // `view` is the size of the window in units, which the routes are fitted to.
+pub fn school_center(time: F32, view: Vec2) -> Vec2 {
+  space.middle + vec2(sin(time * 0.11), sin(time * 0.17)) * (view * 0.3 - 17).max(vec2(2, 2))
+}
+
 fn home_of(fish: i32, time: F32, view: Vec2) -> Home {
   if luck(fish, 0) >= share_in_shoals {
-    wander = vec2(sin(time * 0.11), sin(time * 0.17))
-    return Home { center: space.middle + wander * (view * 0.3 - 17).max(vec2(2, 2)), radius: 15 }
+    return Home { center: school_center(time, view), radius: 15 }
   }
 
   shoal = fish % shoal_count
@@ -38,7 +41,7 @@ pub fn course(fish: i32, at: Vec2, time: F32, view: Vec2) -> Vec2 {
   travel = home_of(fish, time + 1, view).center - home.center
   back = home.center - at
   homing =
-    back.normalize_or_zero() * (smoothstep(0, home.radius * 2 + 14, back.length()).powi(2) * 7)
+    back.normalize_or_zero() * (smoothstep(0, home.radius * 2 + 14, back.length()).powi(2) * 9)
   travel + homing + eddies(at, time)
 }
 

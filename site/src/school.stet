@@ -13,8 +13,8 @@ import ./whale { Whale }
 
 pub const full_size = 30_000
 
-// The sea is full again about twenty seconds after a catch.
-const newcomers_per_step = 24
+// The sea is full again about fifteen seconds after a catch.
+const newcomers_per_step = 40
 
 // A fish has the same number in `stock`, `motions` and `wishes`. The numbers take turns to be given
 // to newcomers, and `next_turn` is the first of those that are next.

@@ -9,6 +9,7 @@ import ./space
 import ./world { World }
 
 pub var phase = Phase.cruising
+pub var is_on_its_own = false
 pub var air: Int = breath.capacity
 pub var in_sea: Int = school.full_size
 pub var in_reach = 0
@@ -20,6 +21,7 @@ pub live best_catch = @saved_best.value
 
 pub fn follow(world: World) {
   @phase = world.hunt.phase
+  @is_on_its_own = world.is_on_its_own
   @air = if @phase == :cruising { breath.capacity } else { world.hunt.net.breath.air }
   if show_counts.running { return }
 
@@ -42,10 +44,11 @@ action show_counts(swimming: gpu.Value<u32>, within: gpu.Value<u32>, fleeing: gp
   await sleep(200ms)
 }
 
-pub action record(mouthful: gpu.Value<u32>) {
+// What the whale catches on its own isn't anyone's best.
+pub action record(mouthful: gpu.Value<u32>, is_by_person: Bool) {
   queue if running
 
   caught = Int(await mouthful.read())
   @last_catch = caught
-  @saved_best.change(it => it = max(it, caught))
+  if is_by_person { @saved_best.change(it => it = max(it, caught)) }
 }

@@ -3,18 +3,22 @@ import gpu
 import shading { Camera2d }
 import ./curtain { Curtain }
 import ./hunt { Gesture, Hunt }
+import ./instinct { Instinct }
 import ./route
 import ./school { School }
 import ./space { step_seconds }
 import ./splash { Splash }
 import ./whale { Whale }
 
+// `is_on_its_own` says that the latest hunt was begun by the whale, and not by a person.
 pub type World {
   pub camera: Camera2d,
   pub readonly school: School,
   pub readonly hunt: Hunt,
   pub readonly whale: Whale,
   pub readonly splashes: List<Splash> = [],
+  pub readonly is_on_its_own: Bool = false,
+  instinct: Instinct,
   curtain: Curtain,
   steps: Int = 0,
 }
@@ -25,18 +29,40 @@ pub fn World.new(camera: Camera2d) -> World {
     school: School(school.full_size, camera.size),
     hunt: Hunt(),
     whale: Whale(camera.size),
+    instinct: Instinct(),
     curtain: Curtain(),
   }
 }
 
 pub fn World.time(self) -> F32 { F32(@steps) * step_seconds }
 
-pub fn World.obey(edit self, gesture: Gesture) { @hunt.obey(gesture) }
+pub fn World.obey(edit self, gesture: Gesture) {
+  if @instinct.is_drawing() {
+    if gesture is not :press(_) { return }
+    @hunt.obey(:cancel)
+  }
+
+  @instinct.defer_to(gesture)
+  @hunt.obey(gesture)
+  if gesture is :press(_) and @hunt.phase == :blowing { @is_on_its_own = false }
+}
+
+fn World.follow_instinct(edit self) {
+  if @hunt.phase == :blowing {
+    @is_on_its_own = @instinct.is_drawing()
+    if not @is_on_its_own { return }
+  }
+
+  // The school swims on a little before it notices the bubbles.
+  school_at = route.school_center(@time() + 1, @camera.size)
+  if @instinct.next_gesture(school_at, @whale.at) is some(gesture) { @hunt.obey(gesture) }
+}
 
 // If the whale gulps in this step, returns how many fish it caught.
 pub fn World.step(edit self) -> gpu.Value<u32>? {
   @steps += 1
   @hunt.step()
+  @follow_instinct()
   @whale.step(@hunt, @camera.size)
   splash.settle(edit @splashes)
   @curtain.hang(@hunt.net.breath)

@@ -60,3 +60,35 @@ test "a spiral that's too tight loses most of them" {
   set_time_limit(5m)
   expect catch_with_spiral(4) < 10_000
 }
+
+test "a whale that's left alone nets over half of the herring by itself" {
+  set_time_limit(10m)
+  var world = World(space.camera(1.6)), catches = List<Int>()
+  for _ in 0..18 * 60 {
+    if world.step() is some(mouthful) { catches.push(mouthful.read()) }
+  }
+
+  expect catches.size == 1 and catches[0] > 15_000 and world.is_on_its_own
+}
+
+// Moves the hunt on and leaves the fish, which is far quicker than a whole step.
+fn hunt_for(edit world: World, steps: u16) {
+  for _ in 0..steps {
+    world.hunt.step()
+    world.follow_instinct()
+  }
+}
+
+test "a press takes over from the whale with a full breath, and a mere move doesn't" {
+  var world = World(space.camera(1.6))
+  hunt_for(edit world, 600)
+  world.obey(:move(vec2(30, 50)))
+  hunt_for(edit world, 20)
+  expect world.is_on_its_own and world.hunt.net.breath.air < 350
+
+  // The whale never takes the net back, however long the press lasts.
+  world.obey(:press(vec2(30, 50)))
+  hunt_for(edit world, 5000)
+  expect not world.is_on_its_own and world.hunt.phase == :blowing
+  expect world.hunt.net.breath.air == 420 and world.hunt.mouth == vec2(30, 50)
+}

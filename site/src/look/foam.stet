@@ -18,13 +18,17 @@ const mist_count = 200
 pub fn ripples(splash: Splash, at: Vec2) -> Vec2 {
   outward = at - splash.at
   behind = mouth_radius + 2 + splash.age * 12 - outward.length()
-  height = smoothstep(0, 2, behind) * smoothstep(2 + splash.age * 9, 0, behind) * smoothstep(5, 0, splash.age)
+  height = smoothstep(0, 2, behind) * smoothstep(2 + splash.age * 9, 0, behind)
+    * smoothstep(5, 0, splash.age)
   outward.normalize_or_zero() * (sin(behind * (1.1 + behind * 0.03)) * height * 0.9)
 }
 
 pub fn draw_foam(edit pass: RenderPass, splash: Splash, light: Light) {
   radius = mouth_radius + 4 + 10 * (1 - exp(splash.age * -1.6)) + splash.age * 0.8
-  sprites.draw(edit pass, 1, :alpha,
+  sprites.draw(
+    edit pass,
+    1,
+    :alpha,
     _ => (Quad.square(splash.at, radius), radius),
     (point, reach) => foam_at(point, reach, splash, light),
   )
@@ -34,20 +38,28 @@ pub fn draw_foam(edit pass: RenderPass, splash: Splash, light: Light) {
 fn foam_at(point: Vec2, radius: F32, splash: Splash, light: Light) -> Rgba {
   at = point * 7 + splash.at
   curled = at + vec2(noise(at + splash.age * 0.3), noise(at + 17 - splash.age * 0.3)) * 1.1
-  holes = abs(noise(curled * 1.3) - 0.5) * 1.5 + abs(noise(curled * 3.7) - 0.5) * 0.8 + noise(at * 13) * 0.22
+  holes = abs(noise(curled * 1.3) - 0.5) * 1.5
+    + abs(noise(curled * 3.7) - 0.5) * 0.8
+    + noise(at * 13) * 0.22
   inside = smoothstep(1, 0.55, point.length() + noise(curled * 0.6) * 0.22)
   amount = inside * (exp(splash.age * -0.9) * 0.5 + 0.5) * smoothstep(lifetime, 2, splash.age)
   lace = smoothstep(0, 0.5, amount * 1.2 - holes)
   color = rgb(0.05, 0.45, 0.5).mix(froth, lace) * light.total()
 
   // It only closes over the middle once the mouth has shut.
-  shown = max(smoothstep(-0.2, 0.4, point.length() * radius - mouth_radius), smoothstep(1.2, 2, splash.age))
+  shown = max(
+    smoothstep(-0.2, 0.4, point.length() * radius - mouth_radius),
+    smoothstep(1.2, 2, splash.age),
+  )
   color.with_alpha(max(lace * 0.8, amount * 0.35) * shown * smoothstep(0, 0.15, splash.age))
 }
 
 pub fn draw_spray(edit pass: RenderPass, splash: Splash, light: Light) {
   color = froth * light.total()
-  sprites.draw(edit pass, drop_count + mist_count, :alpha,
+  sprites.draw(
+    edit pass,
+    drop_count + mist_count,
+    :alpha,
     k => if k < drop_count { drop(k, splash) } else { mist(k, splash) },
     (point, alpha) => color.with_alpha(alpha * smoothstep(1, 0.1, point.length())),
   )
@@ -69,7 +81,9 @@ fn mist(number: i32, splash: Splash) -> (Quad, F32)? {
   if not (0 < age < 4) { return none }
   spread = 1 - exp(age * -2.2) + age * 0.25
   blowhole = splash.at - splash.heading * 3.8
-  at = blowhole + direction(luck(number, 1) * tau) * (luck(number, 2) * spread * 4) + breeze * (age * (0.4 + luck(number, 3)))
+  at = blowhole
+    + direction(luck(number, 1) * tau) * (luck(number, 2) * spread * 4)
+    + breeze * (age * (0.4 + luck(number, 3)))
   size = 0.1 + spread * luck(number, 4).powi(4) * 2.4
   (Quad.square(at, size), smoothstep(4, 0, age).powi(2) * 0.14 / (size + 0.1))
 }

@@ -58,10 +58,11 @@ fn colors(fish: i32, herring: Herring, motion: Motion, height: F32, light: Light
   lean = motion.roll * 2.5 + motion.heading.cross(light.toward_sun) * 0.5
   shimmer = smoothstep(0.5, 0.9, noise(at * 0.13 + vec2(light.time * 0.5, 0)))
   twinkle = saturate(sin(light.time * (0.4 + luck(fish, 9)) + luck(fish, 10) * 99)).powi(400)
-  terror = smoothstep(0, 40, F32(herring.escape_left)) + min(motion.swallowed * 3, luck(fish, 12) * 0.6)
+  terror =
+    smoothstep(0, 40, F32(herring.escape_left)) + min(motion.swallowed * 3, luck(fish, 12) * 0.6)
   flash = min(smoothstep(0.2, 1.4, max(lean, -0.6 * lean)) + shimmer * 0.35 + twinkle + terror, 1)
-  shine =
-    (light.sky + light.sun * (0.45 + light.caustics(at) * 0.7)) * (0.07 + height + terror * luck(fish, 12) * 0.13)
+  shine = (light.sky + light.sun * (0.45 + light.caustics(at) * 0.7))
+    * (0.07 + height + terror * luck(fish, 12) * 0.13)
   back = rgb(0.01, 0.06, 0.16).mix(rgb(1, 1.2, 1.3), flash * flash)
   flank = rgb(0.3, 0.56, 0.74).mix(rgb(1.9, 2.1, 2.1), flash)
   depth = mix(4, 0.4, height)

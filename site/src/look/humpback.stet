@@ -119,7 +119,8 @@ fn Brush.lower_jaw(self, edit paint: Rgba, has_floor: Bool) {
   outside = ((@at / size).length() - 1) * size.y
   bulge = 0.6 + open * smoothstep(9, 0, abs(@at.x + 3)) * 2.1
   around = outside / bulge
-  pleats = slate.mix(ivory * 0.3, smoothstep(0, 0.9, sin(around * 24)) * smoothstep(0.25, 0.6, around))
+  pleats =
+    slate.mix(ivory * 0.3, smoothstep(0, 0.9, sin(around * 24)) * smoothstep(0.25, 0.6, around))
   sides = smoothstep(3, 4.6, abs(@at.y) + max(@at.x + 3, 0))
   paint = paint.mix(pleats.opaque(), @cover(bulge - outside) * open * sides)
 

@@ -50,6 +50,7 @@ pub fn draw(world: World, canvas: HTMLCanvasElement, may_zoom: Bool) {
       at = pixel.position_2d()
       water.surface(pixel.uv, at, camera.size, foam.ripples(latest, at), below, light)
     })
+
     aim.draw(edit pass, world.hunt, light.time)
   })
 }

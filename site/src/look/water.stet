@@ -45,5 +45,6 @@ pub fn surface(uv: Vec2, at: Vec2, size: Vec2, ripple: Vec2, below: Texture, lig
 fn reflection(at: Vec2, slope: Vec2, light: Light) -> Rgb {
   mirror_slope = light.toward_sun * 0.72 - (at - space.middle) * 0.0062
   miss = (slope - mirror_slope).length()
-  light.sky * (smoothstep(0.95, 0, miss).powi(3) * 0.1) + light.sun * (smoothstep(0.07, 0, miss).powi(2) * 0.6)
+  light.sky * (smoothstep(0.95, 0, miss).powi(3) * 0.1)
+    + light.sun * (smoothstep(0.07, 0, miss).powi(2) * 0.6)
 }
