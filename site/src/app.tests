@@ -38,11 +38,12 @@ fn percent_near(tab: BrowserTab, x: F64, y: F64, reach: F64, passes: fn(TestColo
 
 fn is_silver(color: TestColor) -> Bool { color.r > 70 and color.b > color.r }
 
-test "the school is in the middle of the first screen, with open water around it" {
+test "the school is in the middle of the first screen, with open water around it and a gull above" {
   set_time_limit(10m)
   tab = open_sea()
   expect percent_near(tab, 0.0, 0.0, 9.0, is_silver) > 10
   expect percent_near(tab, 28.0, 0.0, 2.0, is_water) == 100
+  expect percent_near(tab, 35.0, -14.0, 1.5, is_white) > 8
 }
 
 fn point_at(tab: BrowserTab, x: F64, y: F64) {

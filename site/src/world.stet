@@ -2,6 +2,7 @@
 import gpu
 import shading { Camera2d }
 import ./curtain { Curtain }
+import ./gulls { Gull }
 import ./hunt { Gesture, Hunt }
 import ./instinct { Instinct }
 import ./route
@@ -16,6 +17,7 @@ pub type World {
   pub readonly school: School,
   pub readonly hunt: Hunt,
   pub readonly whale: Whale,
+  pub readonly flock: List<Gull>,
   pub readonly splashes: List<Splash> = [],
   pub readonly is_on_its_own: Bool = false,
   instinct: Instinct,
@@ -29,6 +31,7 @@ pub fn World.new(camera: Camera2d) -> World {
     school: School(school.full_size, camera.size),
     hunt: Hunt(),
     whale: Whale(camera.size),
+    flock: gulls.flock(camera.size),
     instinct: Instinct(),
     curtain: Curtain(),
   }
@@ -61,15 +64,17 @@ fn World.follow_instinct(edit self) {
 // If the whale gulps in this step, returns how many fish it caught.
 pub fn World.step(edit self) -> gpu.Value<u32>? {
   @steps += 1
+  time = @time()
   @hunt.step()
   @follow_instinct()
   @whale.step(@hunt, @camera.size)
+  for edit gull in @flock { gull.fly(@hunt, time) }
   splash.settle(edit @splashes)
   @curtain.hang(@hunt.net.breath)
-  @school.step(@curtain, @whale, @time(), @camera.size)
+  @school.step(@curtain, @whale, time, @camera.size)
 
   // The catch can be seen until the mouth has closed, so it isn't replaced till then.
-  if @hunt.phase != :gulping { @school.welcome(route.entrance(@time(), @camera.size)) }
+  if @hunt.phase != :gulping { @school.welcome(route.entrance(time, @camera.size)) }
   if not @hunt.has_just_begun(:gulping) { return none }
   @splashes.push(Splash { at: @hunt.mouth, heading: @whale.heading })
   @school.lunge(@hunt.mouth)

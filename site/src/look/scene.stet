@@ -7,6 +7,7 @@ import ../hunt { Hunt, gulping_steps, rising_steps }
 import ../splash
 import ../world { World }
 import ./aim
+import ./birds
 import ./bubbles
 import ./foam
 import ./herring
@@ -52,6 +53,7 @@ pub fn draw(world: World, canvas: HTMLCanvasElement, may_zoom: Bool) {
     })
 
     aim.draw(edit pass, world.hunt, light.time)
+    birds.draw(edit pass, world.flock, light)
   })
 }
 
