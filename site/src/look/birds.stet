@@ -26,7 +26,7 @@ pub fn draw(edit pass: RenderPass, flock: [Gull], light: Light) {
   pass.draw_quads(
     all,
     :alpha,
-    gull => sprites.facing(gull.at, gull.heading, vec2(1, 1) * mix(2, 3, gull.height)),
+    gull => sprites.facing(gull.at, gull.heading, vec2(1, 1) * mix(1.9, 2.6, gull.height)),
     (pixel, gull) => {
       color = plumage(pixel.uv * 2 - 1, gull.beat, light.pixel_size / 4)
       film(color.rgb() * light.total()).with_alpha(color.a)

@@ -29,30 +29,34 @@ pub fn draw_clouds(edit pass: RenderPass, bubbles: gpu.Buffer<Bubble>, crowd: Cr
   )
 }
 
-pub fn draw_beads(edit pass: RenderPass, bubbles: gpu.Buffer<Bubble>, light: Light) {
+pub fn draw_beads(edit pass: RenderPass, bubbles: gpu.Buffer<Bubble>, crowd: Crowd, light: Light) {
   sprites.draw(
     edit pass,
     u16(bubbles.size * beads_in_bubble),
     :alpha,
-    k => bead(bubbles.items()[k / beads_in_bubble], k % beads_in_bubble, light),
+    k => bead(bubbles.items()[k / beads_in_bubble], k % beads_in_bubble, crowd, light),
     (point, one) => one.color_at(point, light.toward_sun),
   )
 }
 
-// The cloud turns amber where the fish are pressing on it, as a warning that they may burst out.
+// The curtain turns amber where the fish are pressing on it, as a warning that they may burst out.
+fn strain(bubble: Bubble, crowd: Crowd) -> F32 {
+  side = bubble.heading.perpendicular() * 1.8
+  crush = max(crowd.patch(bubble.at + side).density, crowd.patch(bubble.at - side).density)
+  smoothstep(25, 100, crush / max(curtain.vigor(bubble), 0.3))
+}
+
 fn cloud(bubble: Bubble, crowd: Crowd, light: Light) -> (Quad, Rgba) {
   risen = smoothstep(-20, curtain.rise_steps * 2, F32(bubble.age))
   vigor = curtain.vigor(bubble)
-  side = bubble.heading.perpendicular() * 1.8
-  crush = max(crowd.patch(bubble.at + side).density, crowd.patch(bubble.at - side).density)
-  color = (aqua * light.total()).mix(strained, smoothstep(25, 100, crush / max(vigor, 0.3)))
+  color = (aqua * light.stirred()).mix(strained, strain(bubble, crowd))
   billow = noise(bubble.at * 0.45 + light.time * 0.5)
   drift = direction(F32(bubble.number) * 2.4 + light.time) * (risen * 0.7)
   quad = Quad.square(bubble.at + drift, mix(1.8, 2.6 + billow * 2.6, risen))
   (quad, color.with_alpha(vigor * vigor * mix(0.5, 0.08 + billow * 0.2, risen)))
 }
 
-fn bead(bubble: Bubble, index: i32, light: Light) -> (Quad, Bead) {
+fn bead(bubble: Bubble, index: i32, crowd: Crowd, light: Light) -> (Quad, Bead) {
   seed = bubble.number *% beads_in_bubble +% index
   climbs = F32(bubble.age) / mix(45, 130, luck(seed, 0))
   height = fract(climbs)
@@ -65,7 +69,8 @@ fn bead(bubble: Bubble, index: i32, light: Light) -> (Quad, Bead) {
   radius = (0.04 + luck(seed, 4).powi(4) * 0.11 + luck(seed, 4).powi(50) * 0.4)
     * (0.5 + height * 0.7 + height.powi(8) * 0.7)
   is_left = smoothstep(0, 0.1, curtain.vigor(bubble) - luck(seed, 5) * 0.85)
-  color = aqua.mix(foam, 0.25 + height * 0.75) * light.total()
+  color =
+    (aqua.mix(foam, 0.25 + height * 0.75) * light.stirred()).mix(strained, strain(bubble, crowd))
   alpha = is_left * 0.7 * smoothstep(1, 0.85, height) * smoothstep(-0.05, 0.1, height)
   reach = radius + light.pixel_size / 2
   (Quad.square(at, reach), Bead { color: color.with_alpha(alpha), blur: light.pixel_size / reach })

@@ -44,7 +44,7 @@ fn foam_at(point: Vec2, radius: F32, splash: Splash, light: Light) -> Rgba {
   inside = smoothstep(1, 0.55, point.length() + noise(curled * 0.6) * 0.22)
   amount = inside * (exp(splash.age * -0.9) * 0.5 + 0.5) * smoothstep(lifetime, 2, splash.age)
   lace = smoothstep(0, 0.5, amount * 1.2 - holes)
-  color = rgb(0.05, 0.45, 0.5).mix(froth, lace) * light.total()
+  color = rgb(0.05, 0.45, 0.5).mix(froth, lace) * light.stirred()
 
   // It only closes over the middle once the mouth has shut.
   shown = max(
@@ -55,7 +55,7 @@ fn foam_at(point: Vec2, radius: F32, splash: Splash, light: Light) -> Rgba {
 }
 
 pub fn draw_spray(edit pass: RenderPass, splash: Splash, light: Light) {
-  color = froth * light.total()
+  color = froth * light.stirred()
   sprites.draw(
     edit pass,
     drop_count + mist_count,

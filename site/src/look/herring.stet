@@ -66,7 +66,12 @@ fn colors(fish: i32, herring: Herring, motion: Motion, height: F32, light: Light
   back = rgb(0.01, 0.06, 0.16).mix(rgb(1, 1.2, 1.3), flash * flash)
   flank = rgb(0.3, 0.56, 0.74).mix(rgb(1.9, 2.1, 2.1), flash)
   depth = mix(4, 0.4, height)
-  (light.through_water(back * shine, depth), light.through_water(flank * shine, depth))
+  glow = light.glow
+    * (smoothstep(3, 14, motion.velocity.length()) * luck(fish, 13).powi(3) + flash * height * 0.4)
+  (
+    light.through_water(back * shine, depth) + glow * 0.3,
+    light.through_water(flank * shine, depth) + glow,
+  )
 }
 
 fn Skin.color_at(self, point: Vec2) -> Rgba {

@@ -51,7 +51,8 @@ fn color_at(point: Vec2, whale: Whale, is_whole: Bool, light: Light) -> Rgba {
   brush.upper_jaw(edit paint)
 
   dapple = light.caustics(whale.at + point.rotate(whale.heading)) * saturate(depth)
-  lit = paint.rgb() / max(paint.a, 0.001) * (light.total() + light.sun * dapple * 1.2)
+  lit = paint.rgb() / max(paint.a, 0.001)
+    * (light.total() + light.glow * 0.3 + light.sun * dapple * 1.2)
   shown = if is_whole { 1 } else { smoothstep(0.6, -0.2, depth) }
   light.through_water(lit, max(depth, 0)).with_alpha(paint.a * shown)
 }

@@ -59,10 +59,11 @@ pub fn draw(world: World, canvas: HTMLCanvasElement, may_zoom: Bool) {
 
 fn draw_swimmers(edit pass: RenderPass, world: World, light: Light) {
   blown = gpu.Buffer.of(world.hunt.net.breath.bubbles)
+  water.draw_plankton(edit pass, light)
   bubbles.draw_clouds(edit pass, blown, world.school.crowd, light)
   humpback.draw(edit pass, world.whale, :whole, light)
   herring.draw(edit pass, world.school, world.hunt.mouth, light)
-  bubbles.draw_beads(edit pass, blown, light)
+  bubbles.draw_beads(edit pass, blown, world.school.crowd, light)
   for one in world.splashes { foam.draw_foam(edit pass, one, light) }
   humpback.draw(edit pass, world.whale, :emerged, light)
   for one in world.splashes { foam.draw_spray(edit pass, one, light) }
