@@ -20,7 +20,11 @@ fn open_sea() -> BrowserTab {
 fn look(tab: BrowserTab) {
   tab.set_gpu_drawing(true)
   wait(140ms)
+}
+
+fn skip_ahead(tab: BrowserTab, time: Duration) {
   tab.set_gpu_drawing(false)
+  wait(time)
 }
 
 // The color that's this many units to the right of the middle of the sea, and below it.
@@ -28,55 +32,27 @@ fn color_at(tab: BrowserTab, x: F64, y: F64) -> TestColor {
   tab.color_at(css("canvas"), 480.0 + x * 8.0, 300.0 + y * 8.0)
 }
 
-fn is_water(color: TestColor) -> Bool { color.r < 50 and 45 < color.g < 125 and 55 < color.b < 135 }
-
 // How many of 100 pixels pass a test. They're spread over a square around a place.
 fn percent_near(tab: BrowserTab, x: F64, y: F64, reach: F64, passes: fn(TestColor) -> Bool) -> Int {
   offsets = List.filled_by(10, k => (F64(k) / 4.5 - 1.0) * reach)
   offsets.sum(down => offsets.count(across => passes(color_at(tab, x + across, y + down))))
 }
 
-fn is_silver(color: TestColor) -> Bool { color.r > 70 and color.b > color.r }
-
-test "the school is in the middle of the first screen, with open water around it and a gull above" {
-  set_time_limit(10m)
-  tab = open_sea()
-  expect percent_near(tab, 0.0, 0.0, 9.0, is_silver) > 10
-  expect percent_near(tab, 28.0, 0.0, 2.0, is_water) == 100
-  expect percent_near(tab, 35.0, -14.0, 1.5, is_white) > 8
-}
-
 fn point_at(tab: BrowserTab, x: F64, y: F64) {
   tab.point_at(css("canvas"), 480.0 + x * 8.0, 300.0 + y * 8.0)
 }
 
-// Presses, and draws a circle in two seconds without letting go.
-fn draw_ring(tab: BrowserTab, x: F64, y: F64, radius: F64) {
-  point_at(tab, x + radius, y)
+// Presses, and draws from one radius to another without letting go. A turn takes 1.8 seconds.
+fn draw_spiral(tab: BrowserTab, x: F64, y: F64, from: F64, to: F64, turns: F64 = 1.0) {
+  point_at(tab, x + from, y)
   tab.pointer_down()
-  for k in 1..=22 {
+  moves = (turns * 20.0).round().to_int_clamped(1, 999)
+  for k in 1..=moves {
     angle = F64(k) / 20.0 * tau
+    radius = from + (to - from) * F64(k) / F64(moves)
     point_at(tab, x + angle.cos() * radius, y + angle.sin() * radius)
-    wait(90ms)
+    skip_ahead(tab, 90ms)
   }
-}
-
-fn is_fizz(color: TestColor) -> Bool { color.g > 150 and color.b > 150 }
-
-test "bubbles rise where the pointer was dragged" {
-  set_time_limit(10m)
-  tab = open_sea()
-  draw_ring(tab, -34.0, -8.0, 10.0)
-  look(tab)
-  for (x, y) in [(-44.0, -8.0), (-34.0, 2.0), (-34.0, -18.0)] {
-    expect percent_near(tab, x, y, 0.7, is_fizz) > 80
-  }
-
-  expect percent_near(tab, -34.0, -8.0, 2.0, is_fizz) == 0
-
-  // The ring is 63 units round, and the drawing went a little past its start.
-  expect 350 <= air(tab) <= 360
-  expect advice(tab) == "Close in gently. Amber bubbles are about to give way."
 }
 
 fn advice(tab: BrowserTab) -> Text { tab.texts(css("footer [role=status]")).join("") }
@@ -89,6 +65,50 @@ fn number(text: Str) -> Int {
 // The herring in the sea, the last catch and the best.
 fn figures(tab: BrowserTab) -> List<Int> { tab.texts(css("dd")).map(text => number(text)) }
 
+// ## What things look like by day
+
+fn is_water(color: TestColor) -> Bool { color.r < 50 and 45 < color.g < 125 and 55 < color.b < 135 }
+
+fn is_silver(color: TestColor) -> Bool { color.r > 70 and color.b > color.r }
+
+fn is_bright(color: TestColor) -> Bool { color.g > 150 and color.b > 150 }
+
+fn is_whale(color: TestColor) -> Bool { color.r < 50 and color.g < 72 and color.b < 90 }
+fn is_flipper(color: TestColor) -> Bool { color.r > 80 and color.g > 150 and color.b > 150 }
+fn is_pink(color: TestColor) -> Bool { color.r > 170 and color.g < 150 and color.b < 160 }
+fn is_white(color: TestColor) -> Bool { min(color.r, min(color.g, color.b)) > 170 }
+fn is_gold(color: TestColor) -> Bool { color.r > 180 and color.r > color.b + 20 and color.g > 170 }
+
+fn is_amber(color: TestColor) -> Bool {
+  color.r > 200 and color.r > color.g + 15 and color.r > color.b + 40
+}
+
+// ## Tests
+
+test "the school is in the middle of the first screen, with open water around it and a gull above" {
+  set_time_limit(10m)
+  tab = open_sea()
+  expect percent_near(tab, 0.0, 0.0, 9.0, is_silver) > 10
+  expect percent_near(tab, 28.0, 0.0, 2.0, is_water) == 100
+  expect percent_near(tab, 35.0, -14.0, 1.5, is_white) > 8
+}
+
+test "bubbles rise where the pointer was dragged" {
+  set_time_limit(10m)
+  tab = open_sea()
+  draw_spiral(tab, -34.0, -8.0, 10.0, 10.0, turns: 1.1)
+  look(tab)
+  for (x, y) in [(-44.0, -8.0), (-34.0, 2.0), (-34.0, -18.0)] {
+    expect percent_near(tab, x, y, 0.7, is_bright) > 80
+  }
+
+  expect percent_near(tab, -34.0, -8.0, 2.0, is_bright) == 0
+
+  // The ring is 63 units round, and the drawing went a little past its start.
+  expect 350 <= air(tab) <= 360
+  expect advice(tab) == "Close in gently. Amber bubbles are about to give way."
+}
+
 test "a lunge's catch leaves the sea, is shown, and is remembered" {
   set_time_limit(10m)
   tab = open_sea()
@@ -98,32 +118,26 @@ test "a lunge's catch leaves the sea, is shown, and is remembered" {
   expect advice(tab) == "Hold and draw a spiral around the herring. Let go to lunge."
 
   tab.click(css("canvas"))
-  wait(500ms)
+  skip_ahead(tab, 500ms)
   expect advice(tab) == "The whale is rising…" and tab.has_text(css(".tally"), "within reach")
   expect 2000 < number(tab.texts(css(".tally b"))[0]) < 6000
 
-  wait(1s)
+  skip_ahead(tab, 1s)
   caught = figures(tab)[1]
   expect 2000 < caught < 6000 and figures(tab) == [30_000 - caught, caught, caught]
   expect tab.texts(css(".tally")) == ["{caught.with_commas()} caught"]
 
   // A lunge in empty water is the last catch, but isn't the best. Newcomers arrive meanwhile.
-  wait(1800ms)
+  skip_ahead(tab, 1800ms)
   point_at(tab, -30.0, -5.0)
   tab.pointer_down()
   tab.pointer_up()
-  wait(1200ms)
+  skip_ahead(tab, 1200ms)
   expect figures(tab)[0] > 30_000 - caught and figures(tab)[1] < 100
 
   tab.reload()
   expect figures(tab) == [30_000, 0, caught]
 }
-
-fn is_whale(color: TestColor) -> Bool { color.r < 50 and color.g < 72 and color.b < 90 }
-fn is_flipper(color: TestColor) -> Bool { color.r > 80 and color.g > 150 and color.b > 150 }
-fn is_pink(color: TestColor) -> Bool { color.r > 170 and color.g < 150 and color.b < 160 }
-fn is_white(color: TestColor) -> Bool { min(color.r, min(color.g, color.b)) > 170 }
-fn is_gold(color: TestColor) -> Bool { color.r > 180 and color.r > color.b + 20 and color.g > 170 }
 
 test "the whale cruises by, and comes up open-mouthed inside the ring that was aimed" {
   set_time_limit(10m)
@@ -138,28 +152,76 @@ test "the whale cruises by, and comes up open-mouthed inside the ring that was a
   expect percent_near(tab, -46.0, 16.0, 0.8, is_gold) > 2
   expect percent_near(tab, -40.0, 16.0, 3.0, color => is_gold(color) or is_pink(color)) == 0
 
-  wait(900ms)
+  skip_ahead(tab, 900ms)
   look(tab)
   expect percent_near(tab, -40.0, 16.0, 3.0, is_pink) > 1
   expect percent_near(tab, -40.0, 16.0, 3.0, is_water) == 0
   expect percent_near(tab, -39.0, -11.5, 0.5, is_water) == 100
 
   // Foam spreads out around the mouth.
-  wait(500ms)
+  skip_ahead(tab, 500ms)
   look(tab)
   expect percent_near(tab, -52.0, 22.0, 2.0, is_white) > 20
+
+  // The head is dark once the mouth has shut, until the spout hides it.
+  skip_ahead(tab, 800ms)
+  look(tab)
+  expect percent_near(tab, -40.0, 12.5, 1.0, is_bright) < 10
+  skip_ahead(tab, 500ms)
+  look(tab)
+  expect percent_near(tab, -40.0, 12.5, 1.0, is_bright) > 40
 }
 
 test "the whale draws a net on its own, and its catch isn't the viewer's best" {
   set_time_limit(20m)
   tab = open_sea()
-  wait(16s)
+  skip_ahead(tab, 16s)
   look(tab)
   expect advice(tab) == "The whale is hunting on its own. Press to take over."
-  expect percent_near(tab, -1.0, 5.0, 4.0, is_fizz) > 30
+  expect percent_near(tab, -1.0, 5.0, 4.0, is_bright) > 30
 
-  wait(2s)
+  skip_ahead(tab, 2s)
   expect figures(tab)[1] > 15_000 and figures(tab)[2] == 0
+}
+
+test "a net that's pulled too tight turns amber, and silver fish burst out of it" {
+  set_time_limit(20m)
+  tab = open_sea()
+  draw_spiral(tab, 3.0, 1.0, 19.0, 5.0, turns: 3.0)
+  skip_ahead(tab, 600ms)
+  look(tab)
+  expect percent_near(tab, 3.0, 1.0, 10.0, is_amber) > 10
+
+  // So far only one stray has got to where the stream will run.
+  expect percent_near(tab, 25.0, 12.5, 2.0, is_bright) <= 3
+
+  skip_ahead(tab, 1500ms)
+  look(tab)
+  expect percent_near(tab, 25.0, 12.5, 2.0, is_bright) > 8
+  expect advice(tab) == "They're bursting through!"
+}
+
+test "a second finger is ignored, and a touch that's interrupted makes no lunge" {
+  set_time_limit(10m)
+  tab = open_sea()
+  tab.finger_down(css("canvas"), 480.0, 300.0)
+  tab.finger_down(css("canvas"), 100.0, 300.0, finger: 2)
+  tab.finger_move(css("canvas"), 200.0, 200.0, finger: 2)
+  tab.finger_up(finger: 2)
+  skip_ahead(tab, 300ms)
+  expect air(tab) == 420 and advice(tab) == "Close in gently. Amber bubbles are about to give way."
+
+  tab.cancel_touch()
+  skip_ahead(tab, 1200ms)
+  expect figures(tab) == [30_000, 0, 0]
+  expect advice(tab) == "Hold and draw a spiral around the herring. Let go to lunge."
+}
+
+test "a long scribble runs out of breath" {
+  set_time_limit(10m)
+  tab = open_sea()
+  draw_spiral(tab, 0.0, 0.0, 34.0, 34.0, turns: 6.0)
+  expect air(tab) == 0 and advice(tab) == "Out of breath. Let go!"
 }
 
 test "a browser with no GPU is told so" { expect open_tab("/").is_visible(no_gpu) }
@@ -170,7 +232,7 @@ test "the sea comes back after the GPU has been lost" {
   expect is_water(color_at(tab, 45.0, 0.0)) and not tab.is_visible(no_gpu)
 
   tab.lose_gpu(missing_for: 1s)
-  wait(2500ms)
+  skip_ahead(tab, 2500ms)
   look(tab)
   expect is_water(color_at(tab, 45.0, 0.0)) and not tab.is_visible(no_gpu)
 }

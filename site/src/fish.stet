@@ -4,7 +4,7 @@ import shading { Vec2, direction, mix, saturate, sin, vec2 }
 import ./crowd { Patch, Sight }
 import ./curtain { Dread }
 import ./rules/crossing { Neighbors, Stride, Timidity, Wish }
-import ./rules/sea
+import ./rules/sea { Spot }
 import ./rules/stock { Herring }
 import ./space { limited, luck, step_seconds }
 
@@ -14,7 +14,7 @@ const circling_speed = 6
 
 // `dread` is what the fish feels itself, and `alarm` is what it has caught from the whole school.
 // Both run from 0 to 1. `roll` is how far it's leaning into a turn, and `swallowed` is how many
-// seconds ago it was caught.
+// seconds ago it was caught. `was_at` is where it was a step ago.
 pub data Motion {
   velocity: Vec2,
   heading: Vec2 = vec2(1, 0),
@@ -22,6 +22,7 @@ pub data Motion {
   alarm: F32 = 0,
   roll: F32 = 0,
   swallowed: F32 = 0,
+  was_at: Spot = Spot { x: 0, y: 0 },
 }
 
 // `course` is the velocity that the fish would have on a quiet day, and `shove` is the push that it
@@ -39,6 +40,7 @@ pub fn Motion.steer(edit self, fish: i32, herring: Herring, senses: Senses) {
     self = Motion { velocity: senses.course + direction(F32(fish)) * 4 }
   }
 
+  @recoil(herring.spot)
   @dread = senses.dread.level
   unrest = saturate(senses.sight.dread * 25)
   @alarm = mix(@alarm, unrest, if unrest > @alarm { 0.04 } else { 0.008 })
@@ -47,6 +49,13 @@ pub fn Motion.steer(edit self, fish: i32, herring: Herring, senses: Senses) {
   push = if herring.is_escaping() { @bolting(fish, senses.patch) } else { @schooling(senses) }
   @velocity = limited(@velocity + (whim + push + senses.shove) * step_seconds, top_speed)
   @turn()
+}
+
+// A fish that the curtain has stopped turns away, and doesn't go on pushing at it.
+fn Motion.recoil(edit self, spot: Spot) {
+  if spot.x == @was_at.x and stride(@velocity.x) != 0 { @velocity.x *= -0.3 }
+  if spot.y == @was_at.y and stride(@velocity.y) != 0 { @velocity.y *= -0.3 }
+  @was_at = spot
 }
 
 // As its alarm grows, a fish gives up its course, draws closer to the others and circles them.
