@@ -39,6 +39,7 @@ pub fn World.new(camera: Camera2d) -> World {
 
 pub fn World.time(self) -> F32 { F32(@steps) * step_seconds }
 
+// Takes a person's gesture. A press makes the whale give up any net of its own.
 pub fn World.obey(edit self, gesture: Gesture) {
   if @instinct.is_drawing() {
     if gesture is not :press(_) { return }
@@ -50,6 +51,7 @@ pub fn World.obey(edit self, gesture: Gesture) {
   if gesture is :press(_) and @hunt.phase == :blowing { @is_on_its_own = false }
 }
 
+// Instinct waits for as long as a person is drawing.
 fn World.follow_instinct(edit self) {
   if @hunt.phase == :blowing {
     @is_on_its_own = @instinct.is_drawing()

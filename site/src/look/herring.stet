@@ -52,20 +52,29 @@ fn place(herring: Herring, motion: Motion, reach: F32, mouth: Vec2) -> Quad? {
   sprites.facing(at, motion.heading.rotate(swirl), vec2(1, girth) * (reach * (1 - sunk * sunk)))
 }
 
-// Neighbors turn together, so their flanks catch the sun together, and flashes cross the school.
-fn colors(fish: i32, herring: Herring, motion: Motion, height: F32, light: Light) -> (Rgb, Rgb) {
-  at = space.place_of(herring.spot)
+// How much of its silver a fish shows. Neighbors turn together, so their flanks catch the sun
+// together, and flashes cross the school.
+fn glint(fish: i32, at: Vec2, motion: Motion, light: Light) -> F32 {
   lean = motion.roll * 2.5 + motion.heading.cross(light.toward_sun) * 0.5
   shimmer = smoothstep(0.5, 0.9, noise(at * 0.13 + vec2(light.time * 0.5, 0)))
   twinkle = saturate(sin(light.time * (0.4 + luck(fish, 9)) + luck(fish, 10) * 99)).powi(400)
+  smoothstep(0.2, 1.4, max(lean, -0.6 * lean)) + shimmer * 0.35 + twinkle
+}
+
+// The colors of the back and the flanks. Deep fish are in the others' shade, and one that's fleeing
+// or caught is all silver.
+fn colors(fish: i32, herring: Herring, motion: Motion, height: F32, light: Light) -> (Rgb, Rgb) {
+  at = space.place_of(herring.spot)
   terror =
     smoothstep(0, 40, F32(herring.escape_left)) + min(motion.swallowed * 3, luck(fish, 12) * 0.6)
-  flash = min(smoothstep(0.2, 1.4, max(lean, -0.6 * lean)) + shimmer * 0.35 + twinkle + terror, 1)
+  flash = min(glint(fish, at, motion, light) + terror, 1)
   shine = (light.sky + light.sun * (0.45 + light.caustics(at) * 0.7))
     * (0.07 + height + terror * luck(fish, 12) * 0.13)
   back = rgb(0.01, 0.06, 0.16).mix(rgb(1, 1.2, 1.3), flash * flash)
   flank = rgb(0.3, 0.56, 0.74).mix(rgb(1.9, 2.1, 2.1), flash)
   depth = mix(4, 0.4, height)
+
+  // At night, a fast fish lights up the plankton around it.
   glow = light.glow
     * (smoothstep(3, 14, motion.velocity.length()) * luck(fish, 13).powi(3) + flash * height * 0.4)
   (
