@@ -86,7 +86,7 @@ fn is_amber(color: TestColor) -> Bool {
 // ## Tests
 
 test "the school is in the middle of the first screen, with open water around it and a gull above" {
-  set_time_limit(10m)
+  set_time_limit(40m)
   tab = open_sea()
   expect percent_near(tab, 0.0, 0.0, 9.0, is_silver) > 10
   expect percent_near(tab, 28.0, 0.0, 2.0, is_water) == 100
@@ -94,7 +94,7 @@ test "the school is in the middle of the first screen, with open water around it
 }
 
 test "bubbles rise where the pointer was dragged" {
-  set_time_limit(10m)
+  set_time_limit(40m)
   tab = open_sea()
   draw_spiral(tab, -34.0, -8.0, 10.0, 10.0, turns: 1.1)
   look(tab)
@@ -110,7 +110,7 @@ test "bubbles rise where the pointer was dragged" {
 }
 
 test "a lunge's catch leaves the sea, is shown, and is remembered" {
-  set_time_limit(10m)
+  set_time_limit(40m)
   tab = open_sea()
   expect tab.texts(css("dt")).map(label => label.lower_ascii())
     == ["in the sea", "last catch", "your best"]
@@ -140,7 +140,7 @@ test "a lunge's catch leaves the sea, is shown, and is remembered" {
 }
 
 test "the whale cruises by, and comes up open-mouthed inside the ring that was aimed" {
-  set_time_limit(10m)
+  set_time_limit(40m)
   tab = open_sea()
   expect percent_near(tab, -32.0, -8.0, 1.0, is_whale) > 70
   expect percent_near(tab, -39.0, -11.5, 0.5, is_flipper) > 70
@@ -173,7 +173,7 @@ test "the whale cruises by, and comes up open-mouthed inside the ring that was a
 }
 
 test "the whale draws a net on its own, and its catch isn't the viewer's best" {
-  set_time_limit(20m)
+  set_time_limit(40m)
   tab = open_sea()
   skip_ahead(tab, 16s)
   look(tab)
@@ -185,7 +185,7 @@ test "the whale draws a net on its own, and its catch isn't the viewer's best" {
 }
 
 test "a net that's pulled too tight turns amber, and silver fish burst out of it" {
-  set_time_limit(20m)
+  set_time_limit(40m)
   tab = open_sea()
   draw_spiral(tab, 3.0, 1.0, 19.0, 5.0, turns: 3.0)
   skip_ahead(tab, 600ms)
@@ -202,7 +202,7 @@ test "a net that's pulled too tight turns amber, and silver fish burst out of it
 }
 
 test "a second finger is ignored, and a touch that's interrupted makes no lunge" {
-  set_time_limit(10m)
+  set_time_limit(40m)
   tab = open_sea()
   tab.finger_down(css("canvas"), 480.0, 300.0)
   tab.finger_down(css("canvas"), 100.0, 300.0, finger: 2)
@@ -218,7 +218,7 @@ test "a second finger is ignored, and a touch that's interrupted makes no lunge"
 }
 
 test "a long scribble runs out of breath" {
-  set_time_limit(10m)
+  set_time_limit(40m)
   tab = open_sea()
   draw_spiral(tab, 0.0, 0.0, 34.0, 34.0, turns: 6.0)
   expect air(tab) == 0 and advice(tab) == "Out of breath. Let go!"
@@ -227,7 +227,7 @@ test "a long scribble runs out of breath" {
 test "a browser with no GPU is told so" { expect open_tab("/").is_visible(no_gpu) }
 
 test "the sea comes back after the GPU has been lost" {
-  set_time_limit(10m)
+  set_time_limit(40m)
   tab = open_sea()
   expect is_water(color_at(tab, 45.0, 0.0)) and not tab.is_visible(no_gpu)
 

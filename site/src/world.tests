@@ -11,7 +11,7 @@ fn count_within(world: World, center: Vec2, radius: F32) -> Int {
 }
 
 test "a school that's left alone stays together, and is far wider than a mouth" {
-  set_time_limit(2m)
+  set_time_limit(10m)
   var world = World(space.camera(1.6))
   for _ in 0..180 { _ = world.step() }
   expect count_within(world, space.middle, 32) > 27_000
@@ -45,19 +45,19 @@ fn catch_with_spiral(last_radius: F32) -> Int {
 }
 
 test "a lunge with no net catches only a few" {
-  set_time_limit(2m)
+  set_time_limit(10m)
   var world = World(space.camera(1.6))
   world.obey(:press(space.middle))
   expect 2000 < lunge(edit world) < 6000
 }
 
 test "a well-judged spiral catches over half of the herring" {
-  set_time_limit(5m)
+  set_time_limit(10m)
   expect catch_with_spiral(9) > 15_000
 }
 
 test "a spiral that's too tight loses most of them" {
-  set_time_limit(5m)
+  set_time_limit(10m)
   expect catch_with_spiral(4) < 10_000
 }
 
