@@ -24,7 +24,7 @@ pub type Breath {
 
 // A new breath has no bubbles, so two breaths can't add to the same net.
 pub fn Breath.new() -> Breath {
-  claim result.air == capacity and result.bubbles.is_empty()
+  claim result.air == 420 and result.bubbles.is_empty()
 
   Breath { air: capacity, bubbles: [], popped: 0 }
 }
@@ -38,6 +38,10 @@ pub fn Breath.blow(edit self, at: Vec2, heading: Vec2) {
 
   claim @bubbles.size <= capacity
 
+  // The new bubble is where it was blown, with all of its time ahead, and the others are untouched.
+  spec newest = Bubble { at, heading, number: i32(capacity - old @air), age: 0 }
+  claim if old @air > 0 { identical(@bubbles, old @bubbles + [newest]) }
+
   if @air == 0 { return }
   @bubbles.push(Bubble { at, heading, number: i32(capacity - @air) })
   @air -= 1
@@ -46,6 +50,13 @@ pub fn Breath.blow(edit self, at: Vec2, heading: Vec2) {
 // Makes each bubble older, and pops those whose time is up. Their air doesn't come back.
 pub fn Breath.age(edit self, steps: u8) {
   claim @air == old @air and @bubbles.size <= old @bubbles.size
+
+  // A bubble pops at twelve seconds, and no sooner. Until then, only its age changes.
+  spec survivors = (old @bubbles).filter(bubble => bubble.age + steps < 12 * 60)
+  claim @bubbles.size == survivors.size
+  claim every k, was in survivors {
+    identical(@bubbles[k], Bubble { ..was, age: was.age + steps })
+  }
 
   left = @bubbles.filter(bubble => bubble.age + steps < lifetime)
   @popped += @bubbles.size - left.size
