@@ -14,9 +14,16 @@ pub data Herring { spot: Spot, is_caught: Bool = false, escape_left: u32 = 0 }
 
 pub fn Herring.is_escaping(self) -> Bool { @escape_left > 0 and not @is_caught }
 
+// A catch is counted in this many batches at once, each of up to this many fish.
+const batch_count = 256
+const batch_size = 256
+
 pub type Stock { pub readonly fish: gpu.Buffer<Herring> }
+  claim @fish.size <= batch_count * batch_size
 
 pub fn Stock.new(spots: [Spot]) -> Stock {
+  require spots.size <= batch_count * batch_size
+
   Stock { fish: gpu.Buffer.of(spots.map(spot => Herring { spot })) }
 }
 
@@ -59,9 +66,10 @@ fn is_in_mouth(spot: Spot, mouth: Spot) -> Bool {
   across * across + down * down <= mouth_radius * mouth_radius
 }
 
-// How many fish a lunge here would catch.
-pub fn Stock.count_within(self, mouth: Spot) -> gpu.Value<u32> {
-  @fish.count(herring => not herring.is_caught and is_in_mouth(herring.spot, mouth))
+spec fn count_in_sea(fish: [Herring]) -> Int { fish.count(herring => not herring.is_caught) }
+
+spec fn count_in_reach(fish: [Herring], mouth: Spot) -> Int {
+  fish.count(herring => not herring.is_caught and is_within(herring.spot, mouth))
 }
 
 // Returns how many fish were caught.
@@ -72,12 +80,75 @@ pub fn Stock.lunge(edit self, mouth: Spot) -> gpu.Value<u32> {
       == if is_within(before.spot, mouth) { Herring { ..before, is_caught: true } } else { before }
   }
 
+  claim result.get() == count_in_reach(old @fish.items(), mouth)
+
+  // The catch is just what has left the sea, so no fish is counted twice or goes missing.
+  claim result.get() + count_in_sea(@fish.items()) == count_in_sea(old @fish.items())
+
   mouthful = @count_within(mouth)
+  spec were = @fish.items()
   @fish.each((_, edit herring) => {
     if is_in_mouth(herring.spot, mouth) { herring.is_caught = true }
   })
 
+  proof catch_leaves_sea(were, @fish.items(), mouth)
   mouthful
+}
+
+proof fn catch_leaves_sea(before: [Herring], after: [Herring], mouth: Spot) {
+  require after.size == before.size
+  require every k, was in before {
+    after[k].is_caught == (was.is_caught or is_within(was.spot, mouth))
+  }
+
+  claim count_in_reach(before, mouth) + count_in_sea(after) == count_in_sea(before)
+
+  if before.size > 0 {
+    catch_leaves_sea(before[..before.size - 1], after[..after.size - 1], mouth)
+  }
+}
+
+// ## Counting a catch
+
+// How many fish a lunge here would catch. A Buffer has a `count` of its own, but a proof knows
+// nothing about its answer.
+pub fn Stock.count_within(self, mouth: Spot) -> gpu.Value<u32> {
+  claim result.get() == count_in_reach(@fish.items(), mouth)
+
+  counts = gpu.Buffer.filled_by(batch_count, batch => count_batch(@fish.items(), batch, mouth))
+  proof batches_add_up(@fish.items(), counts.items(), mouth)
+  gpu.Value.made_by(() => total(counts.items()))
+}
+
+// There are too few fish for this to wrap, so `+%` only spares the shader a guard.
+fn total(counts: [u32]) -> u32 {
+  claim result == counts.sum() % (1 << 32)
+
+  var sum: u32 = 0
+  for count in counts { sum +%= count }
+  sum
+}
+
+fn batch_start(fish: [Herring], batch: Size) -> Size { min(batch * batch_size, fish.size) }
+
+fn count_batch(fish: [Herring], batch: Size, mouth: Spot) -> u32 {
+  require batch < batch_count
+  claim result
+    == count_in_reach(fish[batch_start(fish, batch)..batch_start(fish, batch + 1)], mouth)
+
+  part = fish[batch_start(fish, batch)..batch_start(fish, batch + 1)]
+  u32(part.count(herring => not herring.is_caught and is_in_mouth(herring.spot, mouth)))
+}
+
+proof fn batches_add_up(fish: [Herring], counts: [u32], mouth: Spot) {
+  require counts.size <= batch_count
+  require every batch, count in counts {
+    count == count_in_reach(fish[batch_start(fish, batch)..batch_start(fish, batch + 1)], mouth)
+  }
+
+  claim counts.sum() == count_in_reach(fish[..batch_start(fish, counts.size)], mouth)
+
+  if counts.size > 0 { batches_add_up(fish, counts[..counts.size - 1], mouth) }
 }
 
 // ## Newcomers

@@ -32,6 +32,12 @@ test "the catch and the fish that are left add up" (offsets: List<(i8, i8)>) {
   expect mouthful + caught(stock).count(is_caught => not is_caught) == offsets.size
 }
 
+test "every fish is counted, however full the last batch is" {
+  size = each(0, 255, 256, 257, 30_000, 65_536)
+  var stock = Stock(List.filled(size, mouth))
+  expect stock.lunge(mouth).read() == size
+}
+
 test "newcomers replace only caught fish, and only those whose turn it is" {
   (bystander, entrance) = (beside_mouth(9000, 0), Spot { x: 5, y: 5 })
   var stock = Stock([mouth, bystander, mouth])
