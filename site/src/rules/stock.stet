@@ -12,7 +12,11 @@ pub const escape_steps = 110
 
 pub data Herring { spot: Spot, is_caught: Bool = false, escape_left: u32 = 0 }
 
-pub fn Herring.is_escaping(self) -> Bool { @escape_left > 0 and not @is_caught }
+pub fn Herring.is_escaping(self) -> Bool {
+  claim result == (not @is_caught and @escape_left != 0)
+
+  @escape_left > 0 and not @is_caught
+}
 
 // A catch is counted in this many batches at once, each of up to this many fish.
 const batch_count = 256
@@ -23,19 +27,41 @@ pub type Stock { pub readonly fish: gpu.Buffer<Herring> }
 
 pub fn Stock.new(spots: [Spot]) -> Stock {
   require spots.size <= batch_count * batch_size
+  claim result.fish.size == spots.size
+  claim every k, spot in spots {
+    result.fish.items()[k] == Herring { spot, is_caught: false, escape_left: 0 }
+  }
 
   Stock { fish: gpu.Buffer.of(spots.map(spot => Herring { spot })) }
 }
 
 // ## Swimming
 
+// Where one step takes a fish. Pushing into thicker bubbles starts its escape afresh, and any other
+// step uses one up.
+pub spec fn Herring.after_swimming(self, wish: Wish, curtain: [Thickness]) -> Herring {
+  require curtain.size == sea.cell_count
+
+  if @is_caught { return self }
+  move = crossing.swim(@spot, wish, curtain)
+  if move.is_crossing { return Herring { spot: move.to, escape_left: 110 } }
+  Herring { spot: move.to, escape_left: if @escape_left == 0 { 0 } else { @escape_left - 1 } }
+}
+
 pub fn Stock.swim(edit self, wishes: gpu.Buffer<Wish>, curtain: gpu.Buffer<Thickness>) {
   require wishes.size == @fish.size and curtain.size == sea.cell_count
   claim @fish.size == old @fish.size
   claim every k, before in old @fish.items() { @fish.items()[k].is_caught == before.is_caught }
   claim every k, before in old @fish.items() {
-    before.is_caught
-      or @fish.items()[k].spot == crossing.swim(before.spot, wishes.items()[k], curtain.items()).to
+    @fish.items()[k] == before.after_swimming(wishes.items()[k], curtain.items())
+  }
+
+  // A panic dies down unless there are bubbles, and fish that dare them.
+  claim every k, before in old @fish.items() {
+    after = @fish.items()[k]
+    if after.is_escaping() and after.escape_left >= before.escape_left {
+      wishes.items()[k].dares(1) and any thickness in curtain.items() { thickness > 0 }
+    }
   }
 
   @fish.each((k, edit herring) => {

@@ -47,18 +47,19 @@ test "newcomers replace only caught fish, and only those whose turn it is" {
   expect caught(stock) == [false, false, true]
 }
 
-test "a fish that pushes into the curtain is escaping for a while" {
-  var stock = Stock([Spot { x: 1023, y: 0 }])
+test "a fish that pushes into the curtain is escaping for 110 steps, and one that's held isn't" {
+  var stock = Stock(List.filled(2, Spot { x: 1023, y: 0 }))
   curtain: gpu.Buffer<Thickness> =
     gpu.Buffer.filled_by(sea.cell_count, cell => if cell == 1 { 5 } else { 0 })
   wishes = gpu.Buffer.of([
     Wish { x: 1, y: 0, neighbors: Neighbors { crowding: 51, escaping: 0 }, timidity: 10 },
+    Wish { x: 1, y: 0, neighbors: Neighbors { crowding: 50, escaping: 0 }, timidity: 10 },
   ])
-  for _ in 0..escape_steps {
+  for _ in 0..110 {
     stock.swim(wishes, curtain)
-    expect stock.fish.items()[0].is_escaping()
+    expect stock.fish.items().map(herring => herring.is_escaping()) == [true, false]
   }
 
   stock.swim(wishes, curtain)
-  expect not stock.fish.items()[0].is_escaping()
+  expect stock.fish.items().all(herring => not herring.is_escaping())
 }
