@@ -1,10 +1,10 @@
-// What each fish can sense of the others. There are too many to compare in pairs, so they're added
-// up in the cells of the sea, and each fish reads the cells that are around it.
+// What each fish steers by. There are too many to compare in pairs, so they're added up in the
+// cells of the sea, and each fish reads the cells that are around it. These totals have floats in
+// them, so the count that the crossing rule weighs is kept apart, in rules/census.stet.
 import gpu
 import graphics { Grid }
 import shading { Vec2, exp, vec2 }
 import ./fish { Motion }
-import ./rules/crossing { Neighbors }
 import ./rules/sea
 import ./rules/stock { Herring }
 
@@ -18,7 +18,6 @@ const blocks_across = sea.side / block_side
 // The totals for the fish in one cell. The last two are the velocity of those that are escaping.
 data Tally {
   fish: i32 = 0,
-  escaping: i32 = 0,
   dread: i32 = 0,
   flow_x: i32 = 0,
   flow_y: i32 = 0,
@@ -70,19 +69,6 @@ pub fn Crowd.sight(self, at: Vec2) -> Sight {
   @sights.sample(at / sea.side, (a, b, t) => a + (b - a) * t)
 }
 
-// The other fish in this one's cell, and in the eight around it.
-pub fn Crowd.neighbors(self, herring: Herring) -> Neighbors {
-  var crowding: i32 = -1, escaping = -i32(herring.is_escaping())
-  for k in i32(0)..9 {
-    tally =
-      tally_at(herring.spot.column() + k % 3 - 1, herring.spot.row() + k / 3 - 1, @tallies.items())
-    crowding += tally.fish
-    escaping += tally.escaping
-  }
-
-  Neighbors { crowding: u16(crowding), escaping: u16(escaping) }
-}
-
 // ## Counting
 
 pub fn Crowd.count(edit self, herring: gpu.Buffer<Herring>, motions: gpu.Buffer<Motion>) {
@@ -106,17 +92,12 @@ fn parts(amount: F32) -> i32 { i32((amount * fineness).to_int_clamped(-30_000, 3
 fn tally_of(herring: Herring, motion: Motion) -> Tally {
   (flow_x, flow_y) = (parts(motion.velocity.x), parts(motion.velocity.y))
   tally = Tally { fish: 1, dread: parts(motion.dread), flow_x, flow_y }
-  if herring.is_escaping() {
-    Tally { ..tally, escaping: 1, escape_x: flow_x, escape_y: flow_y }
-  } else {
-    tally
-  }
+  if herring.is_escaping() { Tally { ..tally, escape_x: flow_x, escape_y: flow_y } } else { tally }
 }
 
 fn Tally.plus(self, other: Tally) -> Tally {
   Tally {
     fish: @fish +% other.fish,
-    escaping: @escaping +% other.escaping,
     dread: @dread +% other.dread,
     flow_x: @flow_x +% other.flow_x,
     flow_y: @flow_y +% other.flow_y,

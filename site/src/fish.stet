@@ -3,7 +3,7 @@
 import shading { Vec2, direction, mix, saturate, sin, vec2 }
 import ./crowd { Patch, Sight }
 import ./curtain { Dread }
-import ./rules/crossing { Neighbors, Stride, Timidity, Wish }
+import ./rules/crossing { Stride, Timidity }
 import ./rules/sea { Spot }
 import ./rules/stock { Herring }
 import ./space { limited, luck, step_seconds }
@@ -89,9 +89,8 @@ fn Motion.turn(edit self) {
   @roll = mix(@roll, swing, 0.12)
 }
 
-pub fn Motion.wish(self, fish: i32, neighbors: Neighbors) -> Wish {
-  Wish { x: stride(@velocity.x), y: stride(@velocity.y), neighbors, timidity: timidity(fish) }
-}
+// How far the fish would go in one step, across and down.
+pub fn Motion.strides(self) -> (Stride, Stride) { (stride(@velocity.x), stride(@velocity.y)) }
 
 fn stride(speed: F32) -> Stride {
   ticks = (speed * (step_seconds * sea.ticks_per_unit)).round()
@@ -99,4 +98,6 @@ fn stride(speed: F32) -> Stride {
 }
 
 // Only a few fish are bold, and they're the ones that start an escape.
-fn timidity(fish: i32) -> Timidity { i32((10 + luck(fish, 6).sqrt() * 11).to_int_clamped(10, 20)) }
+pub fn timidity(fish: i32) -> Timidity {
+  i32((10 + luck(fish, 6).sqrt() * 11).to_int_clamped(10, 20))
+}

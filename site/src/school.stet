@@ -6,8 +6,10 @@ import ./crowd { Crowd }
 import ./curtain { Curtain }
 import ./fish { Motion, Senses }
 import ./route
-import ./rules/crossing { Neighbors, Wish }
-import ./rules/stock { Stock }
+import ./rules/census { Census }
+import ./rules/crossing { Neighbors, Thickness, Timidity, Wish }
+import ./rules/sea
+import ./rules/stock { Herring, Stock }
 import ./space
 import ./whale { Whale }
 
@@ -16,15 +18,20 @@ pub const full_size = 30_000
 // The sea is full again about fifteen seconds after a catch.
 const newcomers_per_step = 40
 
-// A fish has the same number in `stock`, `motions` and `wishes`. The numbers take turns to be given
-// to newcomers, and `next_turn` is the first of those that are next.
+// A fish has the same number in `stock`, `motions`, `timidities` and `wishes`. The numbers take
+// turns to be given to newcomers, and `next_turn` is the first of those that are next.
 pub type School {
   pub readonly stock: Stock,
   pub readonly motions: gpu.Buffer<Motion>,
   pub readonly crowd: Crowd,
-  wishes: gpu.Buffer<Wish>,
+  pub readonly timidities: gpu.Buffer<Timidity>,
+  pub readonly wishes: gpu.Buffer<Wish>,
+  census: Census,
   next_turn: u32 = 0,
 }
+  claim @motions.size == @timidities.size == @wishes.size == @stock.fish.size
+  // A fish is always as timid as it began.
+  claim every method { @timidities.items() == old @timidities.items() }
 
 pub fn School.new(size: u16, view: Vec2) -> School {
   places = List.filled_by(size, k => route.start(i32(k), view))
@@ -38,13 +45,35 @@ pub fn School.new(size: u16, view: Vec2) -> School {
     stock: Stock(places.map(space.spot_at)),
     motions: gpu.Buffer.of(motions),
     crowd: Crowd(),
+    timidities: gpu.Buffer.of(List.filled_by(size, k => fish.timidity(i32(k)))),
     wishes: gpu.Buffer.filled(size, still),
+    census: Census(),
+  }
+}
+
+// Whichever way a fish wishes to go, it weighs its own neighbors and its own timidity against this
+// curtain, and the rule decides where it gets to.
+pub spec fn School.has_swum(self, from: [Herring], curtain: [Thickness]) -> Bool {
+  curtain.size == sea.cell_count
+    and @stock.fish.size == from.size
+    and are_informed(@wishes.items(), from, @timidities.items())
+    and every k, before in from {
+      @stock.fish.items()[k] == before.after_swimming(@wishes.items()[k], curtain)
+    }
+}
+
+spec fn are_informed(wishes: [Wish], fish: [Herring], timidities: [Timidity]) -> Bool {
+  wishes.size == fish.size == timidities.size and every k, wish in wishes {
+    fish[k].is_caught
+      or (wish.timidity == timidities[k] and census.are_neighbors_of(wish.neighbors, fish, k))
   }
 }
 
 pub fn School.step(edit self, curtain: Curtain, whale: Whale, time: F32, view: Vec2) {
+  claim @has_swum(old @stock.fish.items(), curtain.thickness.items())
+
   @crowd.count(@stock.fish, @motions)
-  @motions.each((k, edit motion) => {
+  @motions.each_with(edit @wishes, (k, edit motion, edit wish) => {
     herring = @stock.fish.items()[k]
     at = space.place_of(herring.spot)
     senses = Senses {
@@ -57,16 +86,42 @@ pub fn School.step(edit self, curtain: Curtain, whale: Whale, time: F32, view: V
     }
 
     motion.steer(i32(k), herring, senses)
+    (wish.x, wish.y) = motion.strides()
   })
 
-  @wishes.each((k, edit wish) => {
-    herring = @stock.fish.items()[k]
-    if not herring.is_caught {
-      wish = @motions.items()[k].wish(i32(k), @crowd.neighbors(herring))
-    }
-  })
-
+  @census.count(@stock.fish)
+  inform(edit @wishes, @stock.fish, @census, @timidities)
   @stock.swim(@wishes, curtain.thickness)
+}
+
+// Tells each fish what it has to weigh. This is apart from steering, since a proof can't rely on a
+// shader that has floats.
+fn inform(
+  edit wishes: gpu.Buffer<Wish>,
+  herring: gpu.Buffer<Herring>,
+  counted: Census,
+  timidities: gpu.Buffer<Timidity>,
+) {
+  require wishes.size == herring.size == timidities.size
+  claim wishes.size == old wishes.size
+  claim if counted.is_of(herring.items()) {
+    are_informed(wishes.items(), herring.items(), timidities.items())
+  }
+
+  wishes.each((k, edit wish) => {
+    wish.neighbors = counted.neighbors(herring.items()[k])
+    wish.timidity = timidities.items()[k]
+  })
+
+  prove every k, one in herring.items() {
+    if counted.is_of(herring.items()) and not one.is_caught {
+      census.are_neighbors_of(wishes.items()[k].neighbors, herring.items(), k)
+    }
+  } by {
+    if counted.is_of(herring.items()) and not one.is_caught {
+      census.neighbors_are_exact(counted, herring.items(), k)
+    }
+  }
 }
 
 pub fn School.lunge(edit self, mouth: Vec2) -> gpu.Value<u32> { @stock.lunge(space.spot_at(mouth)) }
