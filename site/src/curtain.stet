@@ -11,7 +11,9 @@ import ./space
 // A bubble takes this many steps to rise to the fish, which gives them time to get out of its way.
 pub const rise_steps = 36
 
-const half_width: F32 = 1.1
+// The wall reaches this far on each side of the whale's track.
+pub const half_width: F32 = 1.1
+
 const dread_reach = 6
 
 // Each bubble marks a square of cells that's this many across.

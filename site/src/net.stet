@@ -1,12 +1,17 @@
 // Turns the pointer's path into bubbles, and finds the middle of the net that they make.
 import math { tau }
 import shading { Vec2, clamp, mix, vec2 }
+import ./curtain
 import ./rules/breath { Breath }
 import ./space { step_seconds }
 
 // Up to this speed, in units a second, bubbles are one unit apart. Any faster and they're spread
 // more thinly, which saves air but makes a weaker curtain.
 const steady_speed = 40
+
+// A fish can't step over a line that has bubbles for half a cell on each side. So this is how far
+// the line between two bubbles can stray from the middle of their fizz.
+const most_swerve: F32 = curtain.half_width - 0.5
 
 // `tip` trails the pointer, which smooths out the corners between its reports. `travelled` is how
 // far the tip has come since the last bubble. `speed` is an average, so that a pointer which
@@ -29,8 +34,21 @@ pub fn Net.draw_toward(edit self, pointer: Vec2) {
   @travelled = min(@travelled, spacing) + stride.length()
   while @travelled >= spacing and @breath.air > 0 {
     @travelled -= spacing
-    @breath.blow(@tip - heading * @travelled, heading)
+    @blow(@tip - heading * @travelled, heading)
   }
+}
+
+// A bubble's fizz trails along its heading. So if the whale has turned sharply since the last one,
+// their fizz won't meet, and it takes another between them to keep the curtain whole.
+fn Net.blow(edit self, at: Vec2, heading: Vec2) {
+  if @breath.bubbles.last() is some(last) {
+    half = (at - last.at) / 2
+    if max(half.cross(last.heading).abs(), half.cross(heading).abs()) > most_swerve {
+      @breath.blow(at - half, half.normalize_or_zero())
+    }
+  }
+
+  @breath.blow(at, heading)
 }
 
 pub fn Net.age(edit self, steps: u8) { @breath.age(steps) }

@@ -1,4 +1,7 @@
 import shading { direction, mix }
+import ./curtain { Curtain }
+import ./hunt { Hunt }
+import ./rules/sea
 
 // Draws one turn in two seconds. A negative `way` is counterclockwise.
 fn draw_turn(edit net: Net, center: Vec2, from: F32, to: F32, way: F32) {
@@ -32,4 +35,124 @@ test "a pointer that's still uses no air, and the eye is under it" {
 test "a steady line has a bubble for each unit, and a hasty one has far fewer" {
   expect line_in(200).breath.bubbles.size == 98
   expect line_in(40).breath.bubbles.size == 33
+}
+
+// ## The pen that a ring makes
+
+// A circle is a shape with many corners.
+table Shape | corners: F32 {
+  triangle  | 3
+  square    | 4
+  circle    | 360
+}
+
+// The largest ring just fits in the window. The quickest takes a third of a second, and the slowest
+// eight seconds. A slow page hears from the pointer at only every fourth step.
+type Radius = u8 where 3 <= it <= 36
+type Steps = u16 where 20 <= it <= 480
+type StepsPerReport = u8 where 1 <= it <= 4
+
+// `seed` chooses where the ring is among the cells, how it's tilted, and where it starts.
+data Ring {
+  shape: Shape,
+  radius: Radius,
+  steps: Steps,
+  steps_per_report: StepsPerReport,
+  is_clockwise: Bool,
+  seed: u8,
+}
+
+fn Ring.center(self) -> Vec2 {
+  space.middle + vec2(space.luck(@seed, 0), space.luck(@seed, 1))
+}
+
+fn Ring.point(self, turns: F32) -> Vec2 {
+  sides = (space.luck(@seed, 2) + if @is_clockwise { turns } else { -turns }) * @shape.corners
+  (side, tilt) = (tau / @shape.corners, space.luck(@seed, 3) * tau)
+  (from, to) =
+    (direction(sides.floor() * side + tilt), direction(sides.floor() * side + side + tilt))
+  @center() + from.mix(to, sides - sides.floor()) * F32(@radius)
+}
+
+// Drags the pointer round just once, and holds it there for a second while the last bubbles rise.
+fn Ring.draw(self) -> Curtain {
+  var drawing = Hunt(), drawn = Curtain()
+  drawing.obey(:press(@point(0)))
+  for step in 1..=@steps + 60 {
+    if step % @steps_per_report == 0 {
+      drawing.obey(:move(@point(F32(min(step, @steps)) / F32(@steps))))
+    }
+
+    drawing.step()
+  }
+
+  drawn.hang(drawing.net.breath)
+  drawn
+}
+
+// The cells that can be reached from `inside` through bubbles no thicker than `dared`, or none if
+// those reach the edge of the sea. It's the pen that crossing.closed_net_holds asks for.
+fn pen_around(inside: Vec2, drawn: Curtain, dared: Int) -> Set<Int>? {
+  var pen = Set<Int>(), unvisited: List<Int> = [space.spot_at(inside).cell()]
+  while unvisited.pop() is some(cell) {
+    if drawn.thickness.items()[cell] > dared or pen.has(cell) { continue }
+    if [cell % sea.side, cell / sea.side].any(it => it == 0 or it == sea.side - 1) { return none }
+    _ = pen.add(cell)
+    unvisited.extend([cell - 1, cell + 1, cell - sea.side, cell + sea.side])
+  }
+
+  pen
+}
+
+test "any ring that the pointer draws is a closed pen" (ring: Ring) {
+  set_time_limit(2m)
+  pen = pen_around(ring.center(), ring.draw(), 0)
+  expect pen is not none
+
+  // A tiny ring is all bubbles, but a larger one has room for fish.
+  if ring.radius >= 16 {
+    expect (pen?.size else 0) > Int(ring.radius) * ring.radius / 4
+  }
+}
+
+test "a hasty ring has no hole where the whale swerved" {
+  set_time_limit(2m)
+  (shape, seed) = (each(Shape.all), u8(each(0..12)))
+  ring = Ring {
+    shape,
+    radius: 30,
+    steps: 24,
+    steps_per_report: 4,
+    is_clockwise: seed % 2 == 0,
+    seed,
+  }
+
+  expect pen_around(ring.center(), ring.draw(), 0) is not none
+}
+
+test "a ring that's drawn at a steady pace is thick all the way round" {
+  set_time_limit(2m)
+  (radius, seed) = (u8(each(5, 9, 14)), u8(each(0..8)))
+  steps = u16(radius) * 10
+  ring = Ring {
+    shape: :circle,
+    radius,
+    steps,
+    steps_per_report: 1,
+    is_clockwise: seed % 2 == 0,
+    seed,
+  }
+
+  expect pen_around(ring.center(), ring.draw(), 64) is some(cells) and cells.size > 0
+}
+
+test "an arc isn't a pen" {
+  var net = Net(vec2(100, 80)), drawn = Curtain()
+  for k in 0..180 {
+    net.draw_toward(space.middle + direction(F32(k) / 200 * tau) * 20)
+  }
+
+  net.age(60)
+  drawn.hang(net.breath)
+  expect pen_around(space.middle, drawn, 0) is none
 }
