@@ -36,3 +36,42 @@ test "nothing is left of a curtain once its bubbles have gone" {
   expect curtain.thickness.items().all(cell => cell == 0)
   expect curtain.dread_at(vec2(44, 50)) == Dread {}
 }
+
+// ## Bubbles that point any way
+
+// These crowd the top right corner of the sea, where they overlap and some cells are missing.
+data Puff { x: u8, y: u8, turn: u8 }
+type Puffs = List<Puff> where it.size <= 4
+
+fn Puff.at(self) -> Vec2 { vec2(sea.side - F32(@x) / 25, F32(@y) / 25) }
+fn Puff.heading(self) -> Vec2 { shading.direction(F32(@turn) / 40) }
+
+fn risen(puffs: [Puff]) -> List<Thickness> {
+  var blown = Breath(), curtain = Curtain()
+  for puff in puffs { blown.blow(puff.at(), puff.heading()) }
+  blown.age(rise_steps)
+  curtain.hang(blown)
+  copy curtain.thickness.items()
+}
+
+test "a bubble's wall is thick at its middle, fades along its heading, and is nowhere else" (
+  puff: Puff,
+) {
+  set_time_limit(2m)
+  for cell, thick in risen([puff]) {
+    offset = vec2(F32(cell % sea.side), F32(cell / sea.side)) + 0.5 - puff.at()
+    (along, across) = (abs(offset.dot(puff.heading())), abs(offset.cross(puff.heading())))
+    if across > 1.11 or along > 4 { expect thick == 0 }
+    if across < 1.09 and along < 3.55 { expect thick > 0 }
+    if across < 1.09 and along < 0.99 { expect thick >= 65 }
+    if along > 3 { expect thick <= 6 }
+  }
+}
+
+test "where bubbles overlap, the wall is as thick as the thickest" (puffs: Puffs) {
+  set_time_limit(2m)
+  apart = puffs.map(puff => risen([puff]))
+  for cell, thick in risen(puffs) {
+    expect thick == (apart.map(alone => alone[cell]).max() else 0)
+  }
+}
