@@ -1,6 +1,7 @@
 // The course of a hunt. Pressing starts a net, and letting go makes the whale lunge through it.
 import shading { Vec2 }
 import ./net { Net }
+import ./rules/breath { Breath }
 import ./space
 
 // What the pointer did, and where in the sea. `cancel` ends a press without a lunge.
@@ -29,40 +30,81 @@ pub type Hunt {
   pointer: Vec2 = space.middle,
   is_held: Bool = false,
 }
+  // A net is gone before the whale can breathe again.
+  claim if @phase == :cruising { @net.breath.bubbles.is_empty() }
+  // That's because the phases before then are long enough to pop it.
+  claim @steps >= 0
+    and if @phase is :gulping | :giving_up {
+      every bubble in @net.breath.bubbles { bubble.age >= @steps * aging(@phase) }
+    }
+  claim match @phase {
+    :rising => @steps < rising_steps
+    :gulping => @steps < gulping_steps
+    :giving_up => @steps < giving_up_steps
+    :cruising | :blowing => true
+  }
+  // A hunt has one breath. Only a whale that was cruising takes another, or gets any air back.
+  claim every pub method {
+    before Breath.new() { old @phase == :cruising }
+  }
+  claim every pub method {
+    if old @phase != :cruising { @air() <= old @air() }
+  }
+  claim every pub method {
+    if old @phase is not :cruising | :blowing { @air() == old @air() }
+  }
+  // It can't get back to cruising without a lunge or giving up.
+  claim every pub method {
+    if old @phase is :blowing | :rising { @phase != :cruising }
+  }
 
-pub fn Hunt.new() -> Hunt { Hunt { net: Net(space.middle) } }
+pub fn Hunt.new() -> Hunt {
+  claim result.phase == :cruising
+
+  Hunt { net: Net(space.middle) }
+}
+
+pub spec fn Hunt.air(self) -> Int { @net.breath.air }
 
 pub fn Hunt.has_just_begun(self, phase: Phase) -> Bool { @phase == phase and @steps == 0 }
 
 pub fn Hunt.obey(edit self, gesture: Gesture) {
+  claim if old @phase == :cruising and gesture is :press(_) { @phase == :blowing and @air() == 420 }
+
   match gesture {
     :press(at) => (@pointer, @is_held) = (at, true)
     :move(at) => @pointer = at
     :release | :cancel => @is_held = false
   }
 
-  if @phase == :cruising and @is_held { @begin(:blowing) }
-  if @phase == :blowing and gesture == :release { @begin(:rising) }
-  if @phase == :blowing and gesture == :cancel { @begin(:giving_up) }
+  if @phase == :cruising and @is_held { @begin_net() }
+  if @phase == :blowing and gesture == :release { (@phase, @steps) = (:rising, 0) }
+  if @phase == :blowing and gesture == :cancel { (@phase, @steps) = (:giving_up, 0) }
 }
 
 pub fn Hunt.step(edit self) {
+  // Bubbles age in every step, and no faster than time does until the net is done with.
+  claim Breath.age.calls.size == 1
+  claim before Breath.age(_, steps) {
+    if old @phase is :blowing | :rising { steps == 1 }
+  }
+
   @steps += 1
   @net.age(aging(@phase))
   match @phase {
     // A press that came while the whale was busy starts a net as soon as it's free.
-    :cruising => if @is_held { @begin(:blowing) }
+    :cruising => if @is_held { @begin_net() }
     :blowing => {
       @net.draw_toward(@pointer)
       @mouth = @net.eye()
     }
-    :rising => if @steps == rising_steps { @begin(:gulping) }
-    :gulping => if @steps == gulping_steps { @begin(:cruising) }
-    :giving_up => if @steps == giving_up_steps { @begin(:cruising) }
+    :rising => if @steps == rising_steps { (@phase, @steps) = (:gulping, 0) }
+    :gulping => if @steps == gulping_steps { (@phase, @steps) = (:cruising, 0) }
+    :giving_up => if @steps == giving_up_steps { (@phase, @steps) = (:cruising, 0) }
   }
 }
 
-fn Hunt.begin(edit self, phase: Phase) {
-  (@phase, @steps) = (phase, 0)
-  if phase == :blowing { (@net, @mouth) = (Net(@pointer), @pointer) }
+fn Hunt.begin_net(edit self) {
+  (@phase, @steps) = (:blowing, 0)
+  (@net, @mouth) = (Net(@pointer), @pointer)
 }

@@ -26,6 +26,8 @@ pub type Net {
 pub fn Net.new(start: Vec2) -> Net { Net { breath: Breath(), tip: start } }
 
 pub fn Net.draw_toward(edit self, pointer: Vec2) {
+  claim @breath.air <= old @breath.air
+
   stride = (pointer - @tip) * 0.3
   heading = stride.normalize() else return
   @speed = mix(@speed, stride.length() / step_seconds, 0.15)

@@ -24,6 +24,15 @@ pub type World {
   curtain: Curtain,
   steps: Int = 0,
 }
+  // Nothing that a person or the whale does gets it any more air between the press and the lunge.
+  claim every pub method {
+    if old @hunt.phase is :blowing | :rising {
+      @hunt.phase != :cruising and @hunt.air() <= old @hunt.air()
+    }
+  }
+  claim every pub method {
+    if @hunt.air() > old @hunt.air() { @hunt.net.breath.bubbles.is_empty() }
+  }
 
 pub fn World.new(camera: Camera2d) -> World {
   World {
@@ -65,6 +74,13 @@ fn World.follow_instinct(edit self) {
 
 // If the whale gulps in this step, returns how many fish it caught.
 pub fn World.step(edit self) -> gpu.Value<u32>? {
+  // The fish swim once, against a curtain that's been hung afresh from the hunt's own breath.
+  claim Curtain.hang.calls.size == 1 and School.step.calls.size == 1
+  claim every Curtain.hang(_, from) returned _ { identical(from, @hunt.net.breath) }
+  claim before School.step(_, barrier) {
+    any Curtain.hang(hung, _) returned _ { identical(hung, barrier) }
+  }
+
   @steps += 1
   time = @time()
   @hunt.step()
