@@ -57,6 +57,10 @@ pub type Hunt {
   claim every pub method {
     if old @phase is :blowing | :rising { @phase != :cruising }
   }
+  // Once the pointer has let go, the mouth stays put.
+  claim every pub method {
+    if old @phase is :rising | :gulping { identical(@mouth, old @mouth) }
+  }
 
 pub fn Hunt.new() -> Hunt {
   claim result.phase == :cruising
@@ -65,6 +69,16 @@ pub fn Hunt.new() -> Hunt {
 }
 
 pub spec fn Hunt.air(self) -> Int { @net.breath.air }
+
+// The middle of the dashed ring, which shows where a lunge would come up.
+pub fn Hunt.ring(self) -> Vec2? {
+  if @phase is :blowing | :rising { @mouth } else { none }
+}
+
+// How many more steps it is until the whale gulps, or 0 if no release is waiting for its lunge.
+pub spec fn Hunt.countdown(self) -> Int {
+  if @phase == :rising { 50 - @steps } else { 0 }
+}
 
 pub fn Hunt.has_just_begun(self, phase: Phase) -> Bool { @phase == phase and @steps == 0 }
 
@@ -83,6 +97,10 @@ pub fn Hunt.obey(edit self, gesture: Gesture) {
 }
 
 pub fn Hunt.step(edit self) {
+  // The whale gulps when the countdown runs out, and at no other time.
+  claim @countdown() == max(old @countdown() - 1, 0)
+  claim @has_just_begun(:gulping) == (old @countdown() == 1)
+
   // Bubbles age in every step, and no faster than time does until the net is done with.
   claim Breath.age.calls.size == 1
   claim before Breath.age(_, steps) {

@@ -39,6 +39,13 @@ pub fn limited(vector: Vec2, most: F32) -> Vec2 { vector * (most / max(vector.le
 pub fn angle_between(from: Vec2, to: Vec2) -> F32 { from.cross(to).atan2(from.dot(to) + 0.00001) }
 
 expect place_of(spot_at(vec2(3.5, 900))) == vec2(3.5, 160 - 1.0 / 1024)
+expect mouth_radius == 6 and spot_at(vec2(mouth_radius, 0)).x == stock.mouth_radius
 expect camera(1.6) == Camera2d { top_left: vec2(20, 42.5), size: vec2(120, 75) }
 expect camera(10).size == vec2(160, 16)
 expect limited(vec2(6, 8), 5) == vec2(3, 4) and limited(vec2(0, 0), 5) == vec2(0, 0)
+
+// The rules find the mouth by `spot_at`, so it has to be where the ring was drawn.
+test "a place in the sea is within a tick of its spot" (x: u16, y: u16) {
+  at = vec2(F32(x), F32(y)) * (sea.side / 65_536.0)
+  expect (place_of(spot_at(at)) - at).max_abs_component() < 1.0 / sea.ticks_per_unit
+}

@@ -6,6 +6,7 @@ import ./gulls { Gull }
 import ./hunt { Gesture, Hunt }
 import ./instinct { Instinct }
 import ./route
+import ./rules/stock { Herring }
 import ./school { School }
 import ./space { step_seconds }
 import ./splash { Splash }
@@ -33,6 +34,10 @@ pub type World {
   claim every pub method {
     if @hunt.air() > old @hunt.air() { @hunt.net.breath.bubbles.is_empty() }
   }
+  // The ring stays put while the whale rises.
+  claim every pub method {
+    if old @hunt.phase == :rising { identical(@hunt.mouth, old @hunt.mouth) }
+  }
 
 pub fn World.new(camera: Camera2d) -> World {
   World {
@@ -46,10 +51,21 @@ pub fn World.new(camera: Camera2d) -> World {
   }
 }
 
+spec fn World.herring(self) -> [Herring] { @school.stock.fish.items() }
+
 pub fn World.time(self) -> F32 { F32(@steps) * step_seconds }
 
 // Takes a person's gesture. A press makes the whale give up any net of its own.
 pub fn World.obey(edit self, gesture: Gesture) {
+  claim @herring() == old @herring()
+
+  // A person's release, and nothing else that they do, starts a lunge where the ring is.
+  claim if old @hunt.phase == :blowing and not old @instinct.is_drawing() and gesture is :release {
+    @hunt.countdown() == 50 and identical(@hunt.ring(), old @hunt.ring())
+  } else {
+    @hunt.countdown() == old @hunt.countdown()
+  }
+
   if @instinct.is_drawing() {
     if gesture is not :press(_) { return }
     @hunt.obey(:cancel)
@@ -79,6 +95,28 @@ pub fn World.step(edit self) -> gpu.Value<u32>? {
   claim every Curtain.hang(_, from) returned _ { identical(from, @hunt.net.breath) }
   claim before School.step(_, barrier) {
     any Curtain.hang(hung, _) returned _ { identical(hung, barrier) }
+  }
+
+  // A release has just one catch, as its countdown runs out. Only the whale's own net can be let
+  // go of during a step.
+  claim (result is not none) == (old @hunt.countdown() == 1)
+  claim @hunt.countdown() == max(old @hunt.countdown() - 1, 0)
+    or (old @instinct.is_drawing() and old @hunt.countdown() == 0 and @hunt.countdown() == 50)
+
+  // No fish leaves the sea at any other time.
+  claim @herring().size == old @herring().size
+  claim if result is none {
+    every k, before in old @herring() { before.is_caught or not @herring()[k].is_caught }
+  }
+
+  // The catch is every fish that's inside the ring that was showing, and no other.
+  claim if result is some(mouthful) {
+    old @hunt.ring() is some(ring)
+      and mouthful.get() + stock.count_in_sea(@herring()) == stock.count_in_sea(old @herring())
+      and every k, one in @herring() {
+        one.is_caught
+          == ((old @herring())[k].is_caught or stock.is_within(one.spot, space.spot_at(ring)))
+      }
   }
 
   @steps += 1

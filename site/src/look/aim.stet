@@ -8,9 +8,8 @@ import ./sprites
 const reach: F32 = mouth_radius + 1
 
 pub fn draw(edit pass: RenderPass, hunt: Hunt, time: F32) {
-  if hunt.phase is not :blowing | :rising { return }
-  (mouth, strength) =
-    (hunt.mouth, if hunt.phase == :rising { 1 } else { smoothstep(0, 40, F32(hunt.steps)) })
+  mouth = hunt.ring() else return
+  strength: F32 = if hunt.phase == :rising { 1 } else { smoothstep(0, 40, F32(hunt.steps)) }
   sprites.draw(
     edit pass,
     1,

@@ -78,7 +78,7 @@ pub fn Stock.swim(edit self, wishes: gpu.Buffer<Wish>, curtain: gpu.Buffer<Thick
 
 // ## Lunging
 
-spec fn is_within(spot: Spot, mouth: Spot) -> Bool {
+pub spec fn is_within(spot: Spot, mouth: Spot) -> Bool {
   (spot.x - mouth.x) * (spot.x - mouth.x) + (spot.y - mouth.y) * (spot.y - mouth.y)
     <= mouth_radius * mouth_radius
 }
@@ -92,7 +92,7 @@ fn is_in_mouth(spot: Spot, mouth: Spot) -> Bool {
   across * across + down * down <= mouth_radius * mouth_radius
 }
 
-spec fn count_in_sea(fish: [Herring]) -> Int { fish.count(herring => not herring.is_caught) }
+pub spec fn count_in_sea(fish: [Herring]) -> Int { fish.count(herring => not herring.is_caught) }
 
 spec fn count_in_reach(fish: [Herring], mouth: Spot) -> Int {
   fish.count(herring => not herring.is_caught and is_within(herring.spot, mouth))
