@@ -6,9 +6,21 @@ import shading { Camera2d }
 import ./input
 import ./look/scene
 import ./overlay { Overlay }
+import ./rules/stock { Stock }
+import ./school { School }
 import ./score
 import ./space
 import ./world { World }
+
+// Nothing on the page can go round the steps whose claims say how fish move and are caught.
+claim never uses Stock.swim except [School.step]
+claim never uses School.step except [World.step]
+claim never uses Stock.lunge except [World.step]
+
+// The only number that's ever recorded as a catch is one that a step returned.
+claim before score.record(recorded, _) {
+  any World.step returned some(mouthful) { identical(recorded, mouthful) }
+}
 
 const step_ms = F64(space.step_seconds) * 1000.0
 

@@ -71,6 +71,7 @@ spec fn are_informed(wishes: [Wish], fish: [Herring], timidities: [Timidity]) ->
 
 pub fn School.step(edit self, curtain: Curtain, whale: Whale, time: F32, view: Vec2) {
   claim @has_swum(old @stock.fish.items(), curtain.thickness.items())
+  claim stock.count_in_sea(@stock.fish.items()) == stock.count_in_sea(old @stock.fish.items())
 
   @crowd.count(@stock.fish, @motions)
   @motions.each_with(edit @wishes, (k, edit motion, edit wish) => {

@@ -109,14 +109,17 @@ pub fn World.step(edit self) -> gpu.Value<u32>? {
     every k, before in old @herring() { before.is_caught or not @herring()[k].is_caught }
   }
 
-  // The catch is every fish that's inside the ring that was showing, and no other.
+  // The mouth comes up in the ring that was showing, and takes every fish inside it and no other.
+  claim if result is not none { identical(old @hunt.ring(), some(@hunt.mouth)) }
+  claim if result is not none {
+    every k, one in @herring() {
+      one.is_caught
+        == ((old @herring())[k].is_caught or stock.is_within(one.spot, space.spot_at(@hunt.mouth)))
+    }
+  }
+
   claim if result is some(mouthful) {
-    old @hunt.ring() is some(ring)
-      and mouthful.get() + stock.count_in_sea(@herring()) == stock.count_in_sea(old @herring())
-      and every k, one in @herring() {
-        one.is_caught
-          == ((old @herring())[k].is_caught or stock.is_within(one.spot, space.spot_at(ring)))
-      }
+    mouthful.get() + stock.count_in_sea(@herring()) == stock.count_in_sea(old @herring())
   }
 
   @steps += 1
