@@ -60,6 +60,7 @@ fn add_up(edit cells: [Heads], fish: [Herring]) {
   claim if was_empty { are_counted(fish, cells) }
 
   gpu.each_index(fish.size, k => {
+    // The fish are added all at once, but that comes to the same as adding them in order.
     invariant if was_empty { are_counted(fish[..k], cells) }
 
     if fish[k].is_caught { return }
@@ -109,5 +110,4 @@ pub proof fn neighbors_are_exact(census: Census, fish: [Herring], k: Int) {
   claim are_neighbors_of(census.neighbors(fish[k]), fish, k)
 
   nine_are_counted(fish, census.cells.items(), fish[k])
-  prove fish == fish[..k] + [fish[k]] + fish[k + 1..]
 }

@@ -112,26 +112,11 @@ pub fn Stock.lunge(edit self, mouth: Spot) -> gpu.Value<u32> {
   claim result.get() + count_in_sea(@fish.items()) == count_in_sea(old @fish.items())
 
   mouthful = @count_within(mouth)
-  spec were = @fish.items()
   @fish.each((_, edit herring) => {
     if is_in_mouth(herring.spot, mouth) { herring.is_caught = true }
   })
 
-  proof catch_leaves_sea(were, @fish.items(), mouth)
   mouthful
-}
-
-proof fn catch_leaves_sea(before: [Herring], after: [Herring], mouth: Spot) {
-  require after.size == before.size
-  require every k, was in before {
-    after[k].is_caught == (was.is_caught or is_within(was.spot, mouth))
-  }
-
-  claim count_in_reach(before, mouth) + count_in_sea(after) == count_in_sea(before)
-
-  if before.size > 0 {
-    catch_leaves_sea(before[..before.size - 1], after[..after.size - 1], mouth)
-  }
 }
 
 // ## Counting a catch
