@@ -85,6 +85,13 @@ pub fn Hunt.has_just_begun(self, phase: Phase) -> Bool { @phase == phase and @st
 pub fn Hunt.obey(edit self, gesture: Gesture) {
   claim if old @phase == :cruising and gesture is :press(_) { @phase == :blowing and @air() == 420 }
 
+  // Letting go of a net starts the countdown to a lunge, and no other gesture touches it.
+  claim if old @phase == :blowing and gesture is :release {
+    @countdown() == 50 and identical(@ring(), old @ring())
+  } else {
+    @countdown() == old @countdown()
+  }
+
   match gesture {
     :press(at) => (@pointer, @is_held) = (at, true)
     :move(at) => @pointer = at
@@ -101,11 +108,8 @@ pub fn Hunt.step(edit self) {
   claim @countdown() == max(old @countdown() - 1, 0)
   claim @has_just_begun(:gulping) == (old @countdown() == 1)
 
-  // Bubbles age in every step, and no faster than time does until the net is done with.
-  claim Breath.age.calls.size == 1
-  claim before Breath.age(_, steps) {
-    if old @phase is :blowing | :rising { steps == 1 }
-  }
+  // Until the net is done with, its bubbles age just as fast as time passes.
+  claim if old @phase is :blowing | :rising { @net.breath.is_step_after(old @net.breath) }
 
   @steps += 1
   @net.age(aging(@phase))

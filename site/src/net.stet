@@ -28,6 +28,10 @@ pub fn Net.new(start: Vec2) -> Net { Net { breath: Breath(), tip: start } }
 pub fn Net.draw_toward(edit self, pointer: Vec2) {
   claim @breath.air <= old @breath.air
 
+  // Drawing only adds bubbles.
+  claim @breath.popped == old @breath.popped
+  claim every k, was in old @breath.bubbles { identical(@breath.bubbles[k], was) }
+
   stride = (pointer - @tip) * 0.3
   heading = stride.normalize() else return
   @speed = mix(@speed, stride.length() / step_seconds, 0.15)

@@ -90,6 +90,10 @@ fn World.follow_instinct(edit self) {
 
 // If the whale gulps in this step, returns how many fish it caught.
 pub fn World.step(edit self) -> gpu.Value<u32>? {
+  claim if old @hunt.phase is :blowing | :rising {
+    @hunt.net.breath.is_step_after(old @hunt.net.breath)
+  }
+
   // The fish swim once, against a curtain that's been hung afresh from the hunt's own breath.
   claim Curtain.hang.calls.size == 1 and School.step.calls.size == 1
   claim every Curtain.hang(_, from) returned _ { identical(from, @hunt.net.breath) }

@@ -47,6 +47,15 @@ pub fn Breath.blow(edit self, at: Vec2, heading: Vec2) {
   @air -= 1
 }
 
+// Each of the bubbles from before is a step older, unless that has popped it. Newer ones may
+// follow.
+pub spec fn Breath.is_step_after(self, before: Breath) -> Bool {
+  survivors = before.bubbles.filter(bubble => bubble.age + 1 < 12 * 60)
+  @popped == before.popped + before.bubbles.size - survivors.size
+    and @bubbles.size >= survivors.size
+    and every k, was in survivors { identical(@bubbles[k], Bubble { ..was, age: was.age + 1 }) }
+}
+
 // Makes each bubble older, and pops those whose time is up. Their air doesn't come back.
 pub fn Breath.age(edit self, steps: u8) {
   claim @air == old @air and @bubbles.size <= old @bubbles.size

@@ -16,7 +16,14 @@ pub data Spot { x: Coordinate, y: Coordinate }
 
 pub fn Spot.column(self) -> i32 { @x / ticks_per_unit }
 pub fn Spot.row(self) -> i32 { @y / ticks_per_unit }
-pub fn Spot.cell(self) -> Cell { @row() * side + @column() }
+
+pub fn Spot.cell(self) -> Cell {
+  // The other rules' claims speak of cells, so this pins down which cell a spot is in.
+  claim result % side == @column() and 0 <= @x - @column() * 1024 < 1024
+  claim result / side == @row() and 0 <= @y - @row() * 1024 < 1024
+
+  @row() * side + @column()
+}
 
 // This is none past an edge.
 pub fn cell_at(column: i32, row: i32) -> Cell? {
