@@ -26,6 +26,16 @@ test "the eye is in the middle of the last turn, whichever way it goes" {
   expect (net.eye() - vec2(88, 80)).length() < 0.5
 }
 
+test "a hand that slips a little as it lets go doesn't throw the eye off" {
+  var net = Net(vec2(89, 80))
+  for _ in 0..2 { draw_turn(edit net, vec2(80, 80), 9, 9, 1) }
+  for _ in 0..10 { net.draw_toward(vec2(89, 80)) }
+
+  // That's twelve pixels, back along the ring and just inside it.
+  for _ in 0..10 { net.draw_toward(vec2(88.4, 78.6)) }
+  expect (net.eye() - vec2(80, 80)).length() < 0.5
+}
+
 test "a pointer that's still uses no air, and the eye is under it" {
   var net = Net(vec2(30, 40))
   for _ in 0..60 { net.draw_toward(vec2(30, 40)) }
