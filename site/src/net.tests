@@ -166,3 +166,44 @@ test "an arc isn't a pen" {
   drawn.hang(net.breath)
   expect pen_around(space.middle, drawn, 0) is none
 }
+
+// ## Where a lunge comes up
+
+// A place that's up to two units, or sixteen pixels, from where the pointer meant to stop.
+data Slip { x: i8, y: i8 }
+type Slips = List<Slip> where it.size <= 5
+
+// The pointer comes from anywhere, goes round a ring at least once, and then slips about.
+test "the eye is in the middle of the last turn, whatever the hand did before it or after" (
+  from: (u8, u8),
+  size: u8,
+  more_turns: u8,
+  is_clockwise: Bool,
+  slips: Slips,
+) {
+  set_time_limit(2m)
+  (radius, turns) = (5 + F32(size) / 16, 1.2 + F32(more_turns) / 256)
+  var net = Net(vec2(20, 42) + vec2(F32(from.0), F32(from.1)) * vec2(120, 75) / 256)
+  var at = space.middle + vec2(radius, 0), angle: F32 = 0
+  hold(edit net, at)
+  while angle < turns * tau {
+    angle += 0.5 / radius
+    at = space.middle + direction(if is_clockwise { angle } else { -angle }) * radius
+    net.draw_toward(at)
+  }
+
+  hold(edit net, at)
+  var slipped: F32 = 0
+  for slip in slips {
+    to = at + space.limited(vec2(F32(slip.x), F32(slip.y)) / 64, 2)
+    slipped += (to - net.tip).length()
+    hold(edit net, to)
+  }
+
+  // A slip blows bubbles too, so it may count for its length and no more.
+  expect (net.eye() - space.middle).length() < 0.4 + slipped / 5
+}
+
+fn hold(edit net: Net, at: Vec2) {
+  for _ in 0..20 { net.draw_toward(at) }
+}
