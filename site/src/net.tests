@@ -170,40 +170,70 @@ test "an arc isn't a pen" {
 // ## Where a lunge comes up
 
 // A place that's up to two units, or sixteen pixels, from where the pointer meant to stop.
-data Slip { x: i8, y: i8 }
+type Slip = (i8, i8)
 type Slips = List<Slip> where it.size <= 5
 
-// The pointer comes from anywhere, goes round a ring at least once, and then slips about.
-test "the eye is in the middle of the last turn, whatever the hand did before it or after" (
+// The pointer comes from anywhere, goes round a ring at least once, and slips about. It may then go
+// on for part of another turn.
+fn expect_eye_in_middle(
   from: (u8, u8),
   size: u8,
   more_turns: u8,
   is_clockwise: Bool,
-  slips: Slips,
+  slips: [Slip],
+  goes_on: u8?,
 ) {
-  set_time_limit(2m)
   (radius, turns) = (5 + F32(size) / 16, 1.2 + F32(more_turns) / 256)
+  way: F32 = if is_clockwise { 1 } else { -1 }
   var net = Net(vec2(20, 42) + vec2(F32(from.0), F32(from.1)) * vec2(120, 75) / 256)
-  var at = space.middle + vec2(radius, 0), angle: F32 = 0
-  hold(edit net, at)
-  while angle < turns * tau {
-    angle += 0.5 / radius
-    at = space.middle + direction(if is_clockwise { angle } else { -angle }) * radius
-    net.draw_toward(at)
-  }
-
-  hold(edit net, at)
+  stop = go_round(edit net, radius, 0, turns * way)
   var slipped: F32 = 0
   for slip in slips {
-    to = at + space.limited(vec2(F32(slip.x), F32(slip.y)) / 64, 2)
+    to = stop + space.limited(vec2(F32(slip.0), F32(slip.1)) / 64, 2)
     slipped += (to - net.tip).length()
     hold(edit net, to)
+  }
+
+  if goes_on is some(more) {
+    slipped += (stop - net.tip).length()
+    _ = go_round(edit net, radius, turns * way, (turns + F32(more) / 512) * way)
   }
 
   // A slip blows bubbles too, so it may count for its length and no more.
   expect (net.eye() - space.middle).length() < 0.4 + slipped / 5
 }
 
+test "the eye is in the middle of the last turn, however the hand has slipped" (
+  from: (u8, u8),
+  size: u8,
+  more_turns: u8,
+  is_clockwise: Bool,
+  slips: Slips,
+  goes_on: u8?,
+) {
+  set_time_limit(2m)
+  expect_eye_in_middle(from, size, more_turns, is_clockwise, slips, goes_on)
+}
+
+test "a slip may pass inside a guess at the eye, loop round it, or crowd a small ring" {
+  expect_eye_in_middle((39, 232), 47, 42, true, [(-112, 54), (96, -93), (-79, 5), (0, -12)], 109)
+  expect_eye_in_middle((136, 83), 196, 225, false, [(114, -23), (-15, 125), (122, 0), (0, -95)], 41)
+  expect_eye_in_middle((0, 0), 1, 33, true, [(-78, 0), (68, -102)], 117)
+}
+
 fn hold(edit net: Net, at: Vec2) {
   for _ in 0..20 { net.draw_toward(at) }
+}
+
+// Draws an arc round the middle of the sea, and returns its end. `from` and `to` are in turns.
+fn go_round(edit net: Net, radius: F32, from: F32, to: F32) -> Vec2 {
+  hold(edit net, space.middle + direction(from * tau) * radius)
+  steps = ((to - from).abs() * tau * radius * 2).to_int_clamped(1, 9999)
+  for k in 0..steps {
+    net.draw_toward(space.middle + direction(mix(from, to, F32(k) / F32(steps)) * tau) * radius)
+  }
+
+  end = space.middle + direction(to * tau) * radius
+  hold(edit net, end)
+  end
 }
