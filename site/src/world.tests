@@ -92,3 +92,13 @@ test "a press takes over from the whale with a full breath, and a mere move does
   expect not world.is_on_its_own and world.hunt.phase == :blowing
   expect world.hunt.net.breath.air == 420 and world.hunt.mouth == vec2(30, 50)
 }
+
+test "a person's lunge is their own, even if it's over just as the whale comes free" {
+  var world = World(space.camera(1.6))
+  hunt_for(edit world, 600)
+  world.obey(:press(vec2(80, 80)))
+  hunt_for(edit world, 8)
+  world.obey(:move(vec2(81, 80)))
+  world.obey(:release)
+  expect world.hunt.phase == :rising and not world.is_on_its_own
+}
