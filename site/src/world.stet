@@ -38,6 +38,13 @@ pub type World {
   claim every pub method {
     if old @hunt.phase == :rising { identical(@hunt.mouth, old @hunt.mouth) }
   }
+  // A net is the whale's own just when instinct is drawing it, and its lunge is that hunter's too.
+  claim @instinct.is_drawing() == (@hunt.phase == :blowing and @is_on_its_own)
+  claim every pub method {
+    if old @hunt.phase != :cruising and @hunt.phase != :cruising {
+      @is_on_its_own == old @is_on_its_own
+    }
+  }
 
 pub fn World.new(camera: Camera2d) -> World {
   World {
@@ -65,6 +72,9 @@ pub fn World.obey(edit self, gesture: Gesture) {
   } else {
     @hunt.countdown() == old @hunt.countdown()
   }
+
+  // A hunt that a person begins is theirs.
+  claim if old @hunt.phase == :cruising and @hunt.phase != :cruising { not @is_on_its_own }
 
   if @instinct.is_drawing() {
     if gesture is not :press(_) { return }
