@@ -80,6 +80,8 @@ pub spec fn Hunt.countdown(self) -> Int {
   if @phase == :rising { 50 - @steps } else { 0 }
 }
 
+pub fn Hunt.is_idle(self) -> Bool { @phase == :cruising and not @is_held }
+
 pub fn Hunt.has_just_begun(self, phase: Phase) -> Bool { @phase == phase and @steps == 0 }
 
 pub fn Hunt.obey(edit self, gesture: Gesture) {

@@ -7,7 +7,7 @@ import ./space { luck, step_seconds }
 
 // These are in steps. After a catch, the whale waits for newcomers to fill the sea.
 const first_wait = 7 * 60
-const wait_between_hunts = 26 * 60
+const wait_between_hunts = 23 * 60
 const wait_after_stirring = 3 * 60
 
 const speed = 36
@@ -32,7 +32,7 @@ pub fn Instinct.defer_to(edit self, gesture: Gesture) {
   }
 }
 
-// Call this at each step in which nobody is pressing.
+// Call this at each step in which the whale is idle, or is drawing a net of its own.
 pub fn Instinct.next_gesture(edit self, school_at: Vec2, whale_at: Vec2) -> Gesture? {
   if edit @spiral is some(spiral) and spiral.swept < turns * tau {
     spiral.swept += speed * step_seconds / spiral.radius()

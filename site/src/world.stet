@@ -12,7 +12,7 @@ import ./space { step_seconds }
 import ./splash { Splash }
 import ./whale { Whale }
 
-// `is_on_its_own` says that the latest hunt was begun by the whale, and not by a person.
+// `is_on_its_own` says that a hunt is under way which was begun by the whale, and not by a person.
 pub type World {
   pub camera: Camera2d,
   pub readonly school: School,
@@ -40,6 +40,7 @@ pub type World {
   }
   // A net is the whale's own just when instinct is drawing it, and its lunge is that hunter's too.
   claim @instinct.is_drawing() == (@hunt.phase == :blowing and @is_on_its_own)
+  claim not (@hunt.phase == :cruising and @is_on_its_own)
   claim every pub method {
     if old @hunt.phase != :cruising and @hunt.phase != :cruising {
       @is_on_its_own == old @is_on_its_own
@@ -83,19 +84,20 @@ pub fn World.obey(edit self, gesture: Gesture) {
 
   @instinct.defer_to(gesture)
   @hunt.obey(gesture)
-  if gesture is :press(_) and @hunt.phase == :blowing { @is_on_its_own = false }
 }
 
-// Instinct waits for as long as a person is drawing.
-fn World.follow_instinct(edit self) {
-  if @hunt.phase == :blowing {
-    @is_on_its_own = @instinct.is_drawing()
-    if not @is_on_its_own { return }
-  }
+// Instinct only begins a hunt when the last one is over, and nobody is pressing.
+fn World.step_hunt(edit self) {
+  is_left_alone = @hunt.is_idle() or @instinct.is_drawing()
+  @hunt.step()
+  if @hunt.phase == :cruising { @is_on_its_own = false }
+  if not is_left_alone { return }
 
   // The school swims on a little before it notices the bubbles.
   school_at = route.school_center(@time() + 1, @camera.size)
-  if @instinct.next_gesture(school_at, @whale.at) is some(gesture) { @hunt.obey(gesture) }
+  gesture = @instinct.next_gesture(school_at, @whale.at) else return
+  @hunt.obey(gesture)
+  @is_on_its_own = true
 }
 
 // If the whale gulps in this step, returns how many fish it caught.
@@ -138,8 +140,7 @@ pub fn World.step(edit self) -> gpu.Value<u32>? {
 
   @steps += 1
   time = @time()
-  @hunt.step()
-  @follow_instinct()
+  @step_hunt()
   @whale.step(@hunt, @camera.size)
   for edit gull in @flock { gull.fly(@hunt, time) }
   splash.settle(edit @splashes)

@@ -73,10 +73,7 @@ test "a whale that's left alone nets over half of the herring by itself" {
 
 // Moves the hunt on and leaves the fish, which is far quicker than a whole step.
 fn hunt_for(edit world: World, steps: u16) {
-  for _ in 0..steps {
-    world.hunt.step()
-    world.follow_instinct()
-  }
+  for _ in 0..steps { world.step_hunt() }
 }
 
 test "a press takes over from the whale with a full breath, and a mere move doesn't" {
