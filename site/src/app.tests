@@ -184,6 +184,18 @@ test "the whale draws a net on its own, and its catch isn't the viewer's best" {
   expect figures(tab)[1] > 15_000 and figures(tab)[2] == 0
 }
 
+test "a quick click takes over from the whale, and makes a lunge that's the viewer's own" {
+  set_time_limit(40m)
+  tab = open_sea()
+  skip_ahead(tab, 7200ms)
+  expect advice(tab) == "The whale is hunting on its own. Press to take over."
+
+  tab.click(css("canvas"))
+  skip_ahead(tab, 1400ms)
+  caught = figures(tab)[1]
+  expect caught > 1000 and figures(tab) == [30_000 - caught, caught, caught]
+}
+
 test "a net that's pulled too tight turns amber, and silver fish burst out of it" {
   set_time_limit(40m)
   tab = open_sea()
