@@ -27,8 +27,8 @@ pub type Hunt {
   pub readonly phase: Phase = :cruising,
   pub readonly steps: Int = 0,
   pub readonly mouth: Vec2 = space.middle,
+  pub readonly is_held: Bool = false,
   pointer: Vec2 = space.middle,
-  is_held: Bool = false,
 }
   // A net is gone before the whale can breathe again.
   claim if @phase == :cruising { @net.breath.bubbles.is_empty() }
@@ -43,6 +43,7 @@ pub type Hunt {
     :giving_up => @steps < giving_up_steps
     :cruising | :blowing => true
   }
+  claim if @phase == :blowing { @is_held }
   // A hunt has one breath. Only a whale that was cruising takes another, or gets any air back.
   claim every pub method {
     before Breath.new() { old @phase == :cruising }

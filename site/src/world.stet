@@ -61,17 +61,28 @@ pub fn World.new(camera: Camera2d) -> World {
 
 spec fn World.herring(self) -> [Herring] { @school.stock.fish.items() }
 
+// Whether a person is holding the pointer down.
+spec fn World.is_pressed(self) -> Bool { @hunt.is_held and not @instinct.is_drawing() }
+
 pub fn World.time(self) -> F32 { F32(@steps) * step_seconds }
 
 // Takes a person's gesture. A press makes the whale give up any net of its own.
 pub fn World.obey(edit self, gesture: Gesture) {
   claim @herring() == old @herring()
 
-  // A person's release, and nothing else that they do, starts a lunge where the ring is.
-  claim if old @hunt.phase == :blowing and not old @instinct.is_drawing() and gesture is :release {
-    @hunt.countdown() == 50 and identical(@hunt.ring(), old @hunt.ring())
+  // A person's press is always taken up, even from the whale.
+  claim if gesture is :press(_) { @is_pressed() }
+
+  // Their release, and nothing else that they do, starts a lunge unless one is under way.
+  claim if old @is_pressed() and gesture is :release and old @hunt.phase is not :rising | :gulping {
+    @hunt.countdown() == 50 and not @is_on_its_own
   } else {
     @hunt.countdown() == old @hunt.countdown()
+  }
+
+  // It comes up where the ring is.
+  claim if old @hunt.phase == :blowing and gesture is :release {
+    identical(@hunt.ring(), old @hunt.ring())
   }
 
   // A hunt that a person begins is theirs.
