@@ -59,7 +59,7 @@ task play {
     unspent = min(unspent + now - last_frame, 4.25 * step_ms)
     last_frame = now
     world.camera = fit(canvas)
-    for gesture in input.take_gestures() { world.obey(gesture) }
+    while world.is_listening() and input.take_gesture() is some(gesture) { world.obey(gesture) }
     while unspent >= step_ms {
       if world.step() is some(mouthful) { score.record(mouthful, not world.is_on_its_own) }
       unspent -= step_ms

@@ -89,19 +89,16 @@ pub fn Hunt.obey(edit self, gesture: Gesture) {
   claim if old @phase == :cruising and gesture is :press(_) { @phase == :blowing and @air() == 420 }
 
   // Letting go of a net starts the countdown to a lunge, and no other gesture touches it.
-  claim if old @phase == :blowing and gesture is :release {
-    @countdown() == 50 and identical(@ring(), old @ring())
+  claim if old @is_held and old @phase is :cruising | :blowing and gesture is :release {
+    @countdown() == 50 and (old @phase == :cruising or identical(@ring(), old @ring()))
   } else {
     @countdown() == old @countdown()
   }
 
-  match gesture {
-    :press(at) => (@pointer, @is_held) = (at, true)
-    :move(at) => @pointer = at
-    :release | :cancel => @is_held = false
-  }
-
+  if gesture is :press(at) | :move(at) { @pointer = at }
+  if gesture is :press(_) { @is_held = true }
   if @phase == :cruising and @is_held { @begin_net() }
+  if gesture is :release | :cancel { @is_held = false }
   if @phase == :blowing and gesture == :release { (@phase, @steps) = (:rising, 0) }
   if @phase == :blowing and gesture == :cancel { (@phase, @steps) = (:giving_up, 0) }
 }
@@ -130,6 +127,8 @@ pub fn Hunt.step(edit self) {
 }
 
 fn Hunt.begin_net(edit self) {
+  proved require @is_held
+
   (@phase, @steps) = (:blowing, 0)
   (@net, @mouth) = (Net(@pointer), @pointer)
 }

@@ -47,6 +47,17 @@ test "a press during a lunge waits for it to end" {
   expect run(edit hunt, 2) == 0 and hunt.phase == :blowing
 }
 
+test "a press that waited for a lunge to end can be let go of at any step after it" {
+  var hunt = Hunt()
+  for gesture in [Gesture.press(vec2(30, 40)), :release, :press(vec2(50, 50))] {
+    hunt.obey(gesture)
+  }
+
+  _ = run(edit hunt, each(180, 181, 182))
+  hunt.obey(:release)
+  expect run(edit hunt, 50) == 1 and hunt.mouth == vec2(50, 50)
+}
+
 test "whatever the pointer does, a net is gone before the whale can breathe again" (
   moves: List<(u8, u8, u8)>,
 ) {

@@ -1,4 +1,4 @@
-// Keeps what the pointer has done until the world's next step, so that no quick tap is missed.
+// Keeps what the pointer has done until the world is ready for it, so that no quick tap is missed.
 import shading { Vec2, clamp, vec2 }
 import ./hunt { Gesture }
 import ./space
@@ -8,7 +8,9 @@ var gestures: List<Gesture> = []
 // The pointer that's drawing. A second finger is ignored until this one lifts.
 var holder: Int? = none
 
-pub fn take_gestures() -> List<Gesture> { replace(edit @gestures, []) }
+pub fn take_gesture() -> Gesture? {
+  if @gestures.is_empty() { none } else { @gestures.remove(0) }
+}
 
 pub fn press(event: PointerEvent) {
   if event.button != 0 or is_another(event) { return }

@@ -66,8 +66,12 @@ spec fn World.is_pressed(self) -> Bool { @hunt.is_held and not @instinct.is_draw
 
 pub fn World.time(self) -> F32 { F32(@steps) * step_seconds }
 
+// The whale takes a moment to give up a net, and gestures have to wait until it has.
+pub fn World.is_listening(self) -> Bool { @hunt.phase != :giving_up }
+
 // Takes a person's gesture. A press makes the whale give up any net of its own.
 pub fn World.obey(edit self, gesture: Gesture) {
+  proved require @is_listening()
   claim @herring() == old @herring()
 
   // A person's press is always taken up, even from the whale.
