@@ -248,3 +248,13 @@ test "the sea comes back after the GPU has been lost" {
   look(tab)
   expect is_water(color_at(tab, 45.0, 0.0)) and not tab.is_visible(no_gpu)
 }
+
+test "a click while there's no GPU makes no lunge in the sea that comes back" {
+  set_time_limit(40m)
+  tab = open_sea()
+  tab.lose_gpu(missing_for: 1s)
+  skip_ahead(tab, 500ms)
+  tab.click(css("canvas"))
+  skip_ahead(tab, 3s)
+  expect figures(tab) == [30_000, 0, 0]
+}
