@@ -258,3 +258,28 @@ test "a click while there's no GPU makes no lunge in the sea that comes back" {
   skip_ahead(tab, 3s)
   expect figures(tab) == [30_000, 0, 0]
 }
+
+test "a new sea takes the pointer as it is, whatever it did in the old one or since" {
+  set_time_limit(40m)
+  (was_down, is_down) = (each(false, true), each(false, true))
+  tab = open_sea()
+  point_at(tab, 0.0, 0.0)
+  if was_down { tab.pointer_down() }
+  skip_ahead(tab, 100ms)
+
+  tab.lose_gpu(missing_for: 1s)
+  skip_ahead(tab, 500ms)
+  if not was_down { tab.pointer_down() }
+  point_at(tab, 28.0, 0.0)
+  if not is_down { tab.pointer_up() }
+  skip_ahead(tab, 1900ms)
+  expect air(tab) == 420
+  if is_down {
+    expect advice(tab) == "Close in gently. Amber bubbles are about to give way."
+
+    // The ring is in open water, and no longer over the school.
+    expect number(tab.texts(css(".tally b"))[0]) < 100
+  } else {
+    expect advice(tab) == "Hold and draw a spiral around the herring. Let go to lunge."
+  }
+}
