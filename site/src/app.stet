@@ -51,6 +51,7 @@ task play {
 
   wants_stillness = window.match_media("(prefers-reduced-motion: reduce)")
   var world = World(fit(canvas))
+  input.start_afresh()
   var last_frame = await Window.next_frame(), unspent = step_ms / 4.0
   loop {
     now = await Window.next_frame()

@@ -8,20 +8,29 @@ var gestures: List<Gesture> = []
 // The pointer that's drawing. A second finger is ignored until this one lifts.
 var holder: Int? = none
 
+// Where the pointer was last seen.
+var place = space.middle
+
+// A new world is told only whether the pointer is down, and nothing of what it did before.
+pub fn start_afresh() {
+  @gestures = if @holder is none { [] } else { [:press(@place)] }
+}
+
 pub fn take_gesture() -> Gesture? {
   if @gestures.is_empty() { none } else { @gestures.remove(0) }
 }
 
 pub fn press(event: PointerEvent) {
   if event.button != 0 or is_another(event) { return }
-  @holder = event.id
-  @gestures.push(:press(place_of(event)))
+  (@holder, @place) = (event.id, place_of(event))
+  @gestures.push(:press(@place))
 }
 
 pub fn move(event: PointerEvent) {
   if is_another(event) { return }
   if @gestures.last() is some(:move(_)) { _ = @gestures.pop() }
-  @gestures.push(:move(place_of(event)))
+  @place = place_of(event)
+  @gestures.push(:move(@place))
 }
 
 pub fn end(event: PointerEvent, gesture: Gesture) {
