@@ -62,7 +62,7 @@ pub spec fn School.has_swum(self, from: [Herring], curtain: [Thickness]) -> Bool
     }
 }
 
-spec fn are_informed(wishes: [Wish], fish: [Herring], timidities: [Timidity]) -> Bool {
+pub spec fn are_informed(wishes: [Wish], fish: [Herring], timidities: [Timidity]) -> Bool {
   wishes.size == fish.size == timidities.size and every k, wish in wishes {
     fish[k].is_caught
       or (wish.timidity == timidities[k] and census.are_neighbors_of(wish.neighbors, fish, k))

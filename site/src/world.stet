@@ -77,7 +77,10 @@ pub fn World.obey(edit self, gesture: Gesture) {
   // A person's press is always taken up, even from the whale.
   claim if gesture is :press(_) { @is_pressed() }
 
-  // Their release, and nothing else that they do, starts a lunge unless one is under way.
+  // Moving the pointer never ends a net, whoever is drawing it.
+  claim if gesture is :move(_) and old @hunt.phase == :blowing { @hunt.phase == :blowing }
+
+  // A person's release, and nothing else that they do, starts a lunge unless one is under way.
   claim if old @is_pressed() and gesture is :release and old @hunt.phase is not :rising | :gulping {
     @hunt.countdown() == 50 and not @is_on_its_own
   } else {
@@ -127,6 +130,20 @@ pub fn World.step(edit self) -> gpu.Value<u32>? {
   claim before School.step(_, barrier) {
     any Curtain.hang(hung, _) returned _ { identical(hung, barrier) }
   }
+
+  // Nothing else in the step moves a fish that's in the sea, or changes what it weighed.
+  claim school.are_informed(@school.wishes.items(), old @herring(), @school.timidities.items())
+  claim every k, before in old @herring() {
+    swum = before.after_swimming(@school.wishes.items()[k], @curtain.thickness.items())
+    after = @herring()[k]
+    before.is_caught or (after.spot == swum.spot and after.escape_left == swum.escape_left)
+  }
+
+  // A person who's pressing gets a net once the whale is free, and only they can end it. The
+  // whale's own net ends in a lunge.
+  claim @is_pressed() == old @is_pressed()
+  claim if old @is_pressed() and old @hunt.phase is :cruising | :blowing { @hunt.phase == :blowing }
+  claim if old @instinct.is_drawing() { @instinct.is_drawing() or @hunt.countdown() == 50 }
 
   // A release has just one catch, as its countdown runs out. Only the whale's own net can be let
   // go of during a step.
