@@ -17,9 +17,9 @@ claim never uses Stock.swim except [School.step]
 claim never uses School.step except [World.step]
 claim never uses Stock.lunge except [World.step]
 
-// The only number that's ever recorded as a catch is one that a step returned.
+// The only haul that's ever recorded is one that a step returned.
 claim before score.record(recorded, _) {
-  any World.step returned some(mouthful) { identical(recorded, mouthful) }
+  any World.step returned some(haul) { identical(recorded, haul) }
 }
 
 const step_ms = F64(space.step_seconds) * 1000.0
@@ -62,7 +62,7 @@ task play {
     world.camera = fit(canvas)
     while world.is_listening() and input.take_gesture() is some(gesture) { world.obey(gesture) }
     while unspent >= step_ms {
-      if world.step() is some(mouthful) { score.record(mouthful, not world.is_on_its_own) }
+      if world.step() is some(haul) { score.record(haul, not world.is_on_its_own) }
       unspent -= step_ms
     }
 

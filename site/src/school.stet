@@ -9,7 +9,7 @@ import ./route
 import ./rules/census { Census }
 import ./rules/crossing { Neighbors, Thickness, Timidity, Wish }
 import ./rules/sea
-import ./rules/stock { Herring, Stock }
+import ./rules/stock { Haul, Herring, Stock }
 import ./space
 import ./whale { Whale }
 
@@ -125,7 +125,9 @@ fn inform(
   }
 }
 
-pub fn School.lunge(edit self, mouth: Vec2) -> gpu.Value<u32> { @stock.lunge(space.spot_at(mouth)) }
+pub fn School.forget_crossings(edit self) { @stock.forget_crossings() }
+
+pub fn School.lunge(edit self, mouth: Vec2) -> Haul { @stock.lunge(space.spot_at(mouth)) }
 
 pub fn School.welcome(edit self, entrance: Vec2) {
   end = @next_turn + newcomers_per_step

@@ -93,7 +93,7 @@ fn plain_swim(
   })
 
   urge = near.size + 30 * min(near.count(other => other.escape_left > 0), 12)
-  var moved = Herring { spot: one.spot, escape_left: max(one.escape_left, 1) - 1 }
+  var moved = Herring { ..one, escape_left: max(one.escape_left, 1) - 1 }
   for (across, down) in [(stride.0, i32(0)), (i32(0), stride.1)] {
     ahead = sea.Spot { x: moved.spot.x + across, y: moved.spot.y + down }
     if thickness_at(curtain, ahead) > thickness_at(curtain, moved.spot) {
@@ -108,7 +108,7 @@ fn plain_swim(
         }
       )
       if urge <= fear { continue }
-      moved.escape_left = 110
+      (moved.escape_left, moved.has_crossed) = (110, true)
     }
 
     moved.spot = ahead
@@ -127,7 +127,7 @@ test "in a step, each fish weighs its own neighbors and timidity against the cur
   var school = start, verdicts = Set<Verdict>()
 
   // Some have been caught, and mustn't count as anyone's neighbors.
-  expect school.lunge(middle - vec2(6.4, 0)).read() > 200
+  expect school.lunge(middle - vec2(6.4, 0)).caught.read() > 200
   for step in 0..40 {
     before = copy school.stock.fish.items()
     school.step(curtain, Whale(view), F32(step) / 60, view)

@@ -4,6 +4,7 @@ import gpu
 import storage
 import ./hunt { Phase }
 import ./rules/breath
+import ./rules/stock { Haul }
 import ./school
 import ./space
 import ./world { World }
@@ -25,11 +26,11 @@ pub fn follow(world: World) {
   @air = if @phase == :cruising { breath.capacity } else { world.hunt.net.breath.air }
   if show_counts.running { return }
 
-  stock = world.school.stock
+  herring = world.school.stock
   show_counts(
-    stock.fish.count(herring => not herring.is_caught),
-    stock.count_within(space.spot_at(world.hunt.mouth)),
-    stock.fish.count(herring => herring.is_escaping()),
+    herring.fish.count(one => not one.is_caught),
+    herring.count(:caught, space.spot_at(world.hunt.mouth)),
+    herring.fish.count(one => one.is_escaping()),
   )
 }
 
@@ -45,10 +46,10 @@ action show_counts(swimming: gpu.Value<u32>, within: gpu.Value<u32>, fleeing: gp
 }
 
 // What the whale catches on its own isn't anyone's best.
-pub action record(mouthful: gpu.Value<u32>, is_by_person: Bool) {
+pub action record(haul: Haul, is_by_person: Bool) {
   queue if running
 
-  caught = Int(await mouthful.read())
+  caught = Int(await haul.caught.read())
   @last_catch = caught
   if is_by_person { @saved_best.change(it => it = max(it, caught)) }
 }

@@ -1,12 +1,11 @@
 // All that moves. The page steps a World 60 times a second, and look/scene.stet draws it.
-import gpu
 import shading { Camera2d }
 import ./curtain { Curtain }
 import ./gulls { Gull }
 import ./hunt { Gesture, Hunt }
 import ./instinct { Instinct }
 import ./route
-import ./rules/stock { Herring }
+import ./rules/stock { Haul, Herring }
 import ./school { School }
 import ./space { step_seconds }
 import ./splash { Splash }
@@ -37,6 +36,10 @@ pub type World {
   // The ring stays put while the whale rises.
   claim every pub method {
     if old @hunt.phase == :rising { identical(@hunt.mouth, old @hunt.mouth) }
+  }
+  // Each net begins with no fish counted as having crossed it.
+  claim if @hunt.phase == :cruising {
+    every one in @school.stock.fish.items() { not one.has_crossed }
   }
   // A net is the whale's own just when instinct is drawing it, and its lunge is that hunter's too.
   claim @instinct.is_drawing() == (@hunt.phase == :blowing and @is_on_its_own)
@@ -118,8 +121,8 @@ fn World.step_hunt(edit self) {
   @is_on_its_own = true
 }
 
-// If the whale gulps in this step, returns how many fish it caught.
-pub fn World.step(edit self) -> gpu.Value<u32>? {
+// If the whale gulps in this step, returns what became of the fish.
+pub fn World.step(edit self) -> Haul? {
   claim if old @hunt.phase is :blowing | :rising {
     @hunt.net.breath.is_step_after(old @hunt.net.breath)
   }
@@ -137,6 +140,15 @@ pub fn World.step(edit self) -> gpu.Value<u32>? {
     swum = before.after_swimming(@school.wishes.items()[k], @curtain.thickness.items())
     after = @herring()[k]
     before.is_caught or (after.spot == swum.spot and after.escape_left == swum.escape_left)
+  }
+
+  // While a net is in the water, a fish has crossed just if it had before, or does so in this step.
+  claim if @hunt.phase != :cruising {
+    every k, before in old @herring() {
+      swum = before.after_swimming(@school.wishes.items()[k], @curtain.thickness.items())
+      after = @herring()[k]
+      after.is_caught or after.has_crossed == (not before.is_caught and swum.has_crossed)
+    }
   }
 
   // A person who's pressing gets a net once the whale is free, and only they can end it. The
@@ -166,8 +178,13 @@ pub fn World.step(edit self) -> gpu.Value<u32>? {
     }
   }
 
-  claim if result is some(mouthful) {
-    mouthful.get() + stock.count_in_sea(@herring()) == stock.count_in_sea(old @herring())
+  claim if result is some(haul) {
+    haul.caught.get() + stock.count_in_sea(@herring()) == stock.count_in_sea(old @herring())
+  }
+
+  // A haul counts every fish that was in the sea, and each of them once.
+  claim if result is some(haul) {
+    haul.has_left(@herring()) and haul.total() == stock.count_in_sea(old @herring())
   }
 
   @steps += 1
@@ -178,6 +195,7 @@ pub fn World.step(edit self) -> gpu.Value<u32>? {
   splash.settle(edit @splashes)
   @curtain.hang(@hunt.net.breath)
   @school.step(@curtain, @whale, time, @camera.size)
+  if @hunt.phase == :cruising { @school.forget_crossings() }
 
   // The catch can be seen until the mouth has closed, so it isn't replaced till then.
   if @hunt.phase != :gulping { @school.welcome(route.entrance(time, @camera.size)) }

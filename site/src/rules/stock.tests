@@ -15,27 +15,27 @@ test "the mouth is round, and takes a fish on its rim but not one a tick beyond"
     Spot { x: sea.last_tick, y: sea.last_tick },
   ])
 
-  expect stock.lunge(mouth).read() == 3
+  expect stock.lunge(mouth).caught.read() == 3
   expect caught(stock) == [true, true, false, true, false, false]
 }
 
 test "no fish is counted in two catches" {
   var stock = Stock([mouth, beside_mouth(7000, 0)])
-  expect stock.lunge(mouth).read() == 1
-  expect stock.lunge(beside_mouth(3500, 0)).read() == 1
-  expect stock.lunge(mouth).read() == 0
+  expect stock.lunge(mouth).caught.read() == 1
+  expect stock.lunge(beside_mouth(3500, 0)).caught.read() == 1
+  expect stock.lunge(mouth).caught.read() == 0
 }
 
 test "the catch and the fish that are left add up" (offsets: List<(i8, i8)>) {
   var stock = Stock(offsets.map(((x, y)) => beside_mouth(i32(x) * 70, i32(y) * 70)))
-  mouthful = stock.lunge(mouth).read()
+  mouthful = stock.lunge(mouth).caught.read()
   expect mouthful + caught(stock).count(is_caught => not is_caught) == offsets.size
 }
 
 test "every fish is counted, however full the last batch is" {
   size = each(0, 255, 256, 257, 30_000, 65_536)
   var stock = Stock(List.filled(size, mouth))
-  expect stock.lunge(mouth).read() == size
+  expect stock.lunge(mouth).caught.read() == size
 }
 
 test "newcomers replace only caught fish, and only those whose turn it is" {
@@ -62,4 +62,41 @@ test "a fish that pushes into the curtain is escaping for 110 steps, and one tha
 
   stock.swim(wishes, curtain)
   expect stock.fish.items().all(herring => not herring.is_escaping())
+}
+
+fn counts(haul: Haul) -> List<u32> {
+  [haul.caught.read(), haul.broke_out.read(), haul.missed.read()]
+}
+
+test "a haul counts each fish in the sea once, as caught, broken out or missed" (
+  seeds: List<(i8, Bool, Bool)>,
+) {
+  all = seeds.map(((x, is_caught, has_crossed)) => Herring {
+    spot: beside_mouth(i32(x) * 128, 0),
+    is_caught,
+    has_crossed,
+  })
+
+  var stock = Stock { fish: gpu.Buffer.of(all) }, expected: List<u32> = [0, 0, 0]
+  for (x, is_caught, has_crossed) in seeds {
+    if is_caught { continue }
+    expected[if -48 <= x <= 48 { 0 } else if has_crossed { 1 } else { 2 }] += 1
+  }
+
+  expect counts(stock.lunge(mouth)) == expected
+}
+
+test "a fish has broken out long after it has calmed down, until its crossing is forgotten" {
+  var stock = Stock(List.filled(3, Spot { x: 1023, y: 0 }))
+  curtain: gpu.Buffer<Thickness> =
+    gpu.Buffer.filled_by(sea.cell_count, cell => if cell == 1 { 5 } else { 0 })
+  crowdings: List<u16> = [51, 50, 0]
+  wishes = gpu.Buffer.of(crowdings.map(crowding => {
+    Wish { x: 1, y: 0, neighbors: Neighbors { crowding, escaping: 0 }, timidity: 10 }
+  }))
+
+  for _ in 0..300 { stock.swim(wishes, curtain) }
+  expect counts(stock.lunge(mouth)) == [0, 1, 2]
+  stock.forget_crossings()
+  expect counts(stock.lunge(mouth)) == [0, 0, 3]
 }
