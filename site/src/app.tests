@@ -55,7 +55,7 @@ fn draw_spiral(tab: BrowserTab, x: F64, y: F64, from: F64, to: F64, turns: F64 =
   }
 }
 
-fn advice(tab: BrowserTab) -> Text { tab.texts(css("footer [role=status]")).join("") }
+fn advice(tab: BrowserTab) -> Text { tab.texts(css("footer p[role=status]")).join("") }
 fn air(tab: BrowserTab) -> Int { number(tab.attribute(css("progress"), "value") else "") }
 
 fn number(text: Str) -> Int {
@@ -63,7 +63,14 @@ fn number(text: Str) -> Int {
 }
 
 // The herring in the sea, the last catch and the best.
-fn figures(tab: BrowserTab) -> List<Int> { tab.texts(css("dd")).map(text => number(text)) }
+fn figures(tab: BrowserTab) -> List<Int> { tab.texts(css("header dd")).map(text => number(text)) }
+
+fn labels(tab: BrowserTab) -> List<Text> { tab.texts(css("dt")).map(label => label.lower_ascii()) }
+
+// The fish that were caught, broke out and were missed, or nothing if there's no report.
+fn report_counts(tab: BrowserTab) -> List<Int> {
+  tab.texts(css(".report dd")).map(text => number(text))
+}
 
 // ## What things look like by day
 
@@ -112,8 +119,7 @@ test "bubbles rise where the pointer was dragged" {
 test "a lunge's catch leaves the sea, is shown, and is remembered" {
   set_time_limit(40m)
   tab = open_sea()
-  expect tab.texts(css("dt")).map(label => label.lower_ascii())
-    == ["in the sea", "last catch", "your best"]
+  expect labels(tab) == ["in the sea", "last catch", "your best"]
   expect figures(tab) == [30_000, 0, 0] and air(tab) == 420
   expect advice(tab) == "Hold and draw a spiral around the herring. Let go to lunge."
 
@@ -126,13 +132,19 @@ test "a lunge's catch leaves the sea, is shown, and is remembered" {
   caught = figures(tab)[1]
   expect 2000 < caught < 6000 and figures(tab) == [30_000 - caught, caught, caught]
   expect tab.texts(css(".tally")) == ["{caught.with_commas()} caught"]
+  expect labels(tab)[3..] == ["caught", "broke out", "missed"]
+  expect report_counts(tab) == [caught, 0, 30_000 - caught]
 
   // A lunge in empty water is the last catch, but isn't the best. Newcomers arrive meanwhile.
   skip_ahead(tab, 1800ms)
+  expect tab.texts(css(".report p")) == ["Most were outside the mouth."]
   point_at(tab, -30.0, -5.0)
   tab.pointer_down()
   tab.pointer_up()
-  skip_ahead(tab, 1200ms)
+  skip_ahead(tab, 100ms)
+  expect report_counts(tab).is_empty()
+  skip_ahead(tab, 1100ms)
+  expect report_counts(tab).sum() == figures(tab)[0] + figures(tab)[1]
   expect figures(tab)[0] > 30_000 - caught and figures(tab)[1] < 100
 
   tab.reload()
@@ -182,6 +194,7 @@ test "the whale draws a net on its own, and its catch isn't the viewer's best" {
 
   skip_ahead(tab, 2s)
   expect figures(tab)[1] > 15_000 and figures(tab)[2] == 0
+  expect labels(tab)[1] == "whale's catch" and report_counts(tab).is_empty()
 }
 
 test "a quick click takes over from the whale, and makes a lunge that's the viewer's own" {
@@ -211,6 +224,11 @@ test "a net that's pulled too tight turns amber, and silver fish burst out of it
   look(tab)
   expect percent_near(tab, 25.0, 12.5, 2.0, is_bright) > 8
   expect advice(tab) == "They're bursting through!"
+
+  tab.pointer_up()
+  skip_ahead(tab, 1200ms)
+  expect report_counts(tab)[1] > 2500 and report_counts(tab).sum() == 30_000
+  expect tab.texts(css(".report p")) == ["Too tight: they burst through."]
 }
 
 test "a second finger is ignored, and a touch that's interrupted makes no lunge" {
@@ -225,7 +243,7 @@ test "a second finger is ignored, and a touch that's interrupted makes no lunge"
 
   tab.cancel_touch()
   skip_ahead(tab, 1200ms)
-  expect figures(tab) == [30_000, 0, 0]
+  expect figures(tab) == [30_000, 0, 0] and report_counts(tab).is_empty()
   expect advice(tab) == "Hold and draw a spiral around the herring. Let go to lunge."
 }
 

@@ -28,3 +28,5 @@ progress { appearance: none; width: min(20rem, 50vw); height: 6px; border: 0; bo
 progress::-webkit-progress-bar { background: none; }
 progress::-webkit-progress-value { background: #9cf0ea; transition: width 0.25s; }
 progress::-moz-progress-bar { background: #9cf0ea; }
+
+.report p { color: #ffdf94; }

@@ -1,4 +1,5 @@
 // The words and numbers that lie over the sea.
+import ./report { Report }
 import ./rules/breath
 import ./score
 
@@ -22,7 +23,7 @@ pub view Overlay() {
     <h1>"The Bubble Net"</h1>
     <dl>
       <Figure label="In the sea" count={score.in_sea}/>
-      <Figure label="Last catch" count={score.last_catch else 0}/>
+      <Figure label={if score.is_whales_catch { "Whale's catch" } else { "Last catch" }} count={score.last_catch else 0}/>
       <Figure label="Your best" count={score.best_catch}/>
     </dl>
   </header>
@@ -34,9 +35,21 @@ pub view Overlay() {
         and score.last_catch is some(caught) {
       <p class="tally caught"><b>{caught.with_commas()}</b>" caught"</p>
     }
+    <div role="status">if score.last_report is some(counts) { <LungeReport counts={counts}/> }</div>
     <p role="status">{advice()}</p>
     <label>"Breath" <progress max={breath.capacity} value={score.air}></progress></label>
   </footer>
+}
+
+view LungeReport(counts: Report) {
+  <section class="report" aria-label="Report">
+    <dl>
+      <Figure label="Caught" count={counts.caught}/>
+      <Figure label="Broke out" count={counts.broke_out}/>
+      <Figure label="Missed" count={counts.missed}/>
+    </dl>
+    <p>{counts.verdict()}</p>
+  </section>
 }
 
 view Figure(label: Str, count: Int) {

@@ -3,6 +3,7 @@
 import gpu
 import storage
 import ./hunt { Phase }
+import ./report { Report }
 import ./rules/breath
 import ./rules/stock { Haul }
 import ./school
@@ -16,6 +17,8 @@ pub var in_sea: Int = school.full_size
 pub var in_reach = 0
 pub var escaping = 0
 pub var last_catch: Int? = none
+pub var is_whales_catch = false
+pub var last_report: Report? = none
 
 live saved_best = storage.slot("best catch", 0)
 pub live best_catch = @saved_best.value
@@ -24,6 +27,7 @@ pub fn follow(world: World) {
   @phase = world.hunt.phase
   @is_on_its_own = world.is_on_its_own
   @air = if @phase == :cruising { breath.capacity } else { world.hunt.net.breath.air }
+  if @phase is :blowing | :rising | :giving_up { @last_report = none }
   if show_counts.running { return }
 
   herring = world.school.stock
@@ -45,11 +49,13 @@ action show_counts(swimming: gpu.Value<u32>, within: gpu.Value<u32>, fleeing: gp
   await sleep(200ms)
 }
 
-// What the whale catches on its own isn't anyone's best.
+// What the whale catches on its own isn't anyone's best, and makes no report.
 pub action record(haul: Haul, is_by_person: Bool) {
   queue if running
 
-  caught = Int(await haul.caught.read())
-  @last_catch = caught
-  if is_by_person { @saved_best.change(it => it = max(it, caught)) }
+  counted = await Report.of(haul)
+  (@last_catch, @is_whales_catch) = (counted.caught, not is_by_person)
+  if not is_by_person { return }
+  @last_report = counted
+  @saved_best.change(it => it = max(it, counted.caught))
 }
