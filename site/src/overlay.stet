@@ -23,7 +23,10 @@ pub view Overlay() {
     <h1>"The Bubble Net"</h1>
     <dl>
       <Figure label="In the sea" count={score.in_sea}/>
-      <Figure label={if score.is_whales_catch { "Whale's catch" } else { "Last catch" }} count={score.last_catch else 0}/>
+      <Figure
+        label={if score.is_whales_catch { "Whale's catch" } else { "Last catch" }}
+        count={score.last_catch else 0}
+      />
       <Figure label="Your best" count={score.best_catch}/>
     </dl>
   </header>
@@ -35,7 +38,9 @@ pub view Overlay() {
         and score.last_catch is some(caught) {
       <p class="tally caught"><b>{caught.with_commas()}</b>" caught"</p>
     }
-    <div role="status">if score.last_report is some(counts) { <LungeReport counts={counts}/> }</div>
+    <div role="status">
+      if score.last_report is some(counts) { <LungeReport counts={counts}/> }
+    </div>
     <p role="status">{advice()}</p>
     <label>"Breath" <progress max={breath.capacity} value={score.air}></progress></label>
   </footer>

@@ -5,7 +5,7 @@ import shading { Vec2 }
 import ./crowd { Crowd }
 import ./curtain { Curtain }
 import ./fish { Motion, Senses }
-import ./route
+import ./route { Plan, Shape }
 import ./rules/census { Census }
 import ./rules/crossing { Neighbors, Thickness, Timidity, Wish }
 import ./rules/sea
@@ -17,6 +17,9 @@ pub const full_size = 30_000
 
 // The sea is full again about fifteen seconds after a catch.
 const newcomers_per_step = 40
+
+// While the herring are gathering for a hunt, it takes two.
+const hurried_newcomers_per_step = 240
 
 // A fish has the same number in `stock`, `motions`, `timidities` and `wishes`. The numbers take
 // turns to be given to newcomers, and `next_turn` is the first of those that are next.
@@ -36,7 +39,7 @@ pub type School {
 pub fn School.new(size: u16, view: Vec2) -> School {
   places = List.filled_by(size, k => route.start(i32(k), view))
   motions = List.filled_by(size, k => {
-    velocity = route.course(i32(k), places[k], 0, view)
+    velocity = route.course(i32(k), places[k], Plan {}, 0, view)
     Motion { velocity, heading: velocity.normalize_or_zero() }
   })
 
@@ -69,7 +72,14 @@ pub spec fn are_informed(wishes: [Wish], fish: [Herring], timidities: [Timidity]
   }
 }
 
-pub fn School.step(edit self, curtain: Curtain, whale: Whale, time: F32, view: Vec2) {
+pub fn School.step(
+  edit self,
+  curtain: Curtain,
+  whale: Whale,
+  time: F32,
+  view: Vec2,
+  plan: Plan = Plan {},
+) {
   claim @has_swum(old @stock.fish.items(), curtain.thickness.items())
   claim stock.count_in_sea(@stock.fish.items()) == stock.count_in_sea(old @stock.fish.items())
 
@@ -78,7 +88,7 @@ pub fn School.step(edit self, curtain: Curtain, whale: Whale, time: F32, view: V
     herring = @stock.fish.items()[k]
     at = space.place_of(herring.spot)
     senses = Senses {
-      course: route.course(i32(k), at, time, view),
+      course: route.course(i32(k), at, plan, time, view),
       patch: @crowd.patch(at),
       sight: @crowd.sight(at),
       dread: curtain.dread_at(at),
@@ -125,12 +135,23 @@ fn inform(
   }
 }
 
+// Whether the fish of a full sea have swum into a shape. This waits for the GPU.
+pub fn School.has_formed(self, shape: Shape, time: F32, view: Vec2) -> Bool {
+  standings = gpu.Buffer.filled_by(@stock.fish.size, k => {
+    route.standing(i32(k), space.place_of(@stock.fish.items()[k].spot), shape, time, view)
+  })
+
+  astray = standings.count(standing => standing == :astray)
+  outlying = standings.count(standing => standing == :outlying)
+  route.is_formed(shape, await astray.read(), await outlying.read())
+}
+
 pub fn School.forget_crossings(edit self) { @stock.forget_crossings() }
 
 pub fn School.lunge(edit self, mouth: Vec2) -> Haul { @stock.lunge(space.spot_at(mouth)) }
 
-pub fn School.welcome(edit self, entrance: Vec2) {
-  end = @next_turn + newcomers_per_step
+pub fn School.welcome(edit self, entrance: Vec2, plan: Plan) {
+  end = @next_turn + if plan.is_gathering { hurried_newcomers_per_step } else { newcomers_per_step }
   @stock.welcome(@next_turn, end, space.spot_at(entrance))
   @next_turn = if end < @motions.size { end } else { 0 }
 }

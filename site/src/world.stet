@@ -4,7 +4,7 @@ import ./curtain { Curtain }
 import ./gulls { Gull }
 import ./hunt { Gesture, Hunt }
 import ./instinct { Instinct }
-import ./route
+import ./route { Plan }
 import ./rules/stock { Haul, Herring }
 import ./school { School }
 import ./space { step_seconds }
@@ -198,7 +198,7 @@ pub fn World.step(edit self) -> Haul? {
   if @hunt.phase == :cruising { @school.forget_crossings() }
 
   // The catch can be seen until the mouth has closed, so it isn't replaced till then.
-  if @hunt.phase != :gulping { @school.welcome(route.entrance(time, @camera.size)) }
+  if @hunt.phase != :gulping { @school.welcome(route.entrance(time, @camera.size), Plan {}) }
   if not @hunt.has_just_begun(:gulping) { return none }
   @splashes.push(Splash { at: @hunt.mouth, heading: @whale.heading })
   @school.lunge(@hunt.mouth)
