@@ -1,0 +1,109 @@
+// A feeding trip is five hunts, each of one breath. This keeps its place and its score.
+import ./hunt { Phase }
+import ./route { Plan, Shape }
+
+// One of the five hunts.
+pub data Leg { shape: Shape, name: Str, goal: Int }
+
+pub const legs: [Leg] = [
+  Leg { shape: :resting, name: "Resting", goal: 17_000 },
+  Leg { shape: :running, name: "Running", goal: 15_000 },
+  Leg { shape: :split, name: "Split", goal: 11_000 },
+  Leg { shape: :scattered, name: "Scattered", goal: 15_000 },
+  Leg { shape: :strung_out, name: "Strung out", goal: 13_000 },
+]
+
+pub fn Leg.is_starred_by(self, caught: Int) -> Bool { caught >= @goal }
+
+// These are in steps. In a window that a shape can't form in, a hunt opens when patience runs out.
+// That's within fifteen seconds of the last release, since a lunge takes three.
+const steps_between_looks = 15
+const patience = 690
+
+// Each hunt goes through the first four. It's `hunting` from its net until its catch is known.
+pub type Stage = gathering | open | hunting | scored | finished
+
+// `waited` counts the steps of gathering, and `looked_at` is what it was at the last look.
+pub type Trip {
+  pub readonly stage: Stage = :gathering,
+  pub readonly breaths: Int = 0,
+  pub readonly catches: List<u32> = [],
+  waited: Int = 0,
+  looked_at: Int = 0,
+}
+  // Each breath has one catch, and a finished trip has had exactly five.
+  claim @breaths == @catches.size + Int(@stage == :hunting)
+  claim match @stage {
+    :gathering | :open | :hunting => @catches.size < 5
+    :scored => 1 <= @catches.size <= 5
+    :finished => @breaths == 5
+  }
+  // A catch stands once it's been scored.
+  claim every method {
+    @catches.size >= old @catches.size and @catches[..old @catches.size] == old @catches
+  }
+
+pub fn Trip.new() -> Trip {
+  claim result.stage == :gathering and result.breaths == 0 and result.catches.is_empty()
+
+  Trip {}
+}
+
+// The hunt that's coming, under way or just over, from 1 to 5.
+pub fn Trip.number(self) -> Int {
+  claim 1 <= result <= 5
+
+  if @stage is :gathering | :open { @breaths + 1 } else { @breaths }
+}
+
+pub fn Trip.leg(self) -> Leg { legs[@number() - 1] }
+
+pub fn Trip.total(self) -> Int {
+  claim if @stage == :finished {
+    result == Int(@catches[0]) + @catches[1] + @catches[2] + @catches[3] + @catches[4]
+  }
+
+  @catches.sum(caught => Int(caught))
+}
+
+// The herring set off for their next shape as soon as a hunt has been scored.
+pub fn Trip.plan(self) -> Plan {
+  next = legs.get(@catches.size) else return Plan {}
+  Plan { shape: next.shape, is_gathering: @stage == :gathering }
+}
+
+pub fn Trip.step(edit self) {
+  if @stage == :gathering { @waited += 1 }
+}
+
+// Says whether it's time to see how the gathering is going, and if so waits a while for the next.
+pub fn Trip.take_look(edit self) -> Bool {
+  if @stage != :gathering or @waited - @looked_at < steps_between_looks { return false }
+  @looked_at = @waited
+  true
+}
+
+pub fn Trip.is_overdue(self) -> Bool { @waited >= patience }
+
+pub fn Trip.open(edit self) {
+  proved require @stage == :gathering
+
+  @stage = :open
+}
+
+pub fn Trip.score(edit self, caught: u32) {
+  proved require @stage == :hunting
+
+  @catches.push(caught)
+  @stage = :scored
+}
+
+// Keeps up with the whale. Beginning a net uses up the hunt, and giving one up scores 0.
+pub fn Trip.follow(edit self, phase: Phase) {
+  if @stage == :open and phase != :cruising { (@stage, @breaths) = (:hunting, @breaths + 1) }
+  if @stage == :hunting and phase == :giving_up { @score(0) }
+  if @stage == :scored and phase == :cruising {
+    @stage = if @catches.size == legs.size { :finished } else { :gathering }
+    (@waited, @looked_at) = (0, 0)
+  }
+}
