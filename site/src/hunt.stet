@@ -85,11 +85,14 @@ pub fn Hunt.is_idle(self) -> Bool { @phase == :cruising and not @is_held }
 
 pub fn Hunt.has_just_begun(self, phase: Phase) -> Bool { @phase == phase and @steps == 0 }
 
-pub fn Hunt.obey(edit self, gesture: Gesture) {
-  claim if old @phase == :cruising and gesture is :press(_) { @phase == :blowing and @air() == 420 }
+// While `may_begin` is false, a press is kept for as long as it's held, but begins no net.
+pub fn Hunt.obey(edit self, gesture: Gesture, may_begin: Bool = true) {
+  spec is_free = old @phase == :cruising and may_begin
+  claim if is_free and gesture is :press(_) { @phase == :blowing and @air() == 420 }
+  claim if old @phase == :cruising and not may_begin { @phase == :cruising }
 
   // Letting go of a net starts the countdown to a lunge, and no other gesture touches it.
-  claim if old @is_held and old @phase is :cruising | :blowing and gesture is :release {
+  claim if old @is_held and (is_free or old @phase == :blowing) and gesture is :release {
     @countdown() == 50 and (old @phase == :cruising or identical(@ring(), old @ring()))
   } else {
     @countdown() == old @countdown()
@@ -97,13 +100,13 @@ pub fn Hunt.obey(edit self, gesture: Gesture) {
 
   if gesture is :press(at) | :move(at) { @pointer = at }
   if gesture is :press(_) { @is_held = true }
-  if @phase == :cruising and @is_held { @begin_net() }
+  if @phase == :cruising and @is_held and may_begin { @begin_net() }
   if gesture is :release | :cancel { @is_held = false }
   if @phase == :blowing and gesture == :release { (@phase, @steps) = (:rising, 0) }
   if @phase == :blowing and gesture == :cancel { (@phase, @steps) = (:giving_up, 0) }
 }
 
-pub fn Hunt.step(edit self) {
+pub fn Hunt.step(edit self, may_begin: Bool = true) {
   // The whale gulps when the countdown runs out, and at no other time.
   claim @countdown() == max(old @countdown() - 1, 0)
   claim @has_just_begun(:gulping) == (old @countdown() == 1)
@@ -115,7 +118,7 @@ pub fn Hunt.step(edit self) {
   @net.age(aging(@phase))
   match @phase {
     // A press that came while the whale was busy starts a net as soon as it's free.
-    :cruising => if @is_held { @begin_net() }
+    :cruising => if @is_held and may_begin { @begin_net() }
     :blowing => {
       @net.draw_toward(@pointer)
       @mouth = @net.eye()

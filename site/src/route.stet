@@ -26,7 +26,7 @@ fn home_in(shape: Shape, fish: i32, time: F32, view: Vec2) -> Home {
   own = direction(luck(fish, 2) * tau + time * 0.12) * sqrt(luck(fish, 3))
   match shape {
     :resting => Home { center: school_center(time, view), radius: 15 }
-    :running => in_window(direction(time * 0.33) * vec2(22, 12) + own * 14, 3, view)
+    :running => in_window(direction(time * 0.4) * vec2(23, 13) + own * 14, 3, view)
     :split => in_window(vec2(F32(fish % 2 * 2 - 1) * 25, 0) + own * 10, 3, view)
     :scattered => in_window(own * 27, 0, view)
     :strung_out => in_window(vec2(own.x * 42, (own.y + sin(own.x * 3 + time * 0.2)) * 2), 0, view)
@@ -89,7 +89,7 @@ pub fn standing(fish: i32, at: Vec2, shape: Shape, time: F32, view: Vec2) -> Sta
 // A scattered school has formed only once it has spread out.
 pub fn is_formed(shape: Shape, astray: u32, outlying: u32) -> Bool {
   match shape {
-    :split => astray <= 30
+    :split => astray <= 60
     :scattered => astray <= 900 and outlying >= 12_000
     :resting | :running | :strung_out => astray <= 900
   }

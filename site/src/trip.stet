@@ -6,10 +6,10 @@ import ./route { Plan, Shape }
 pub data Leg { shape: Shape, name: Str, goal: Int }
 
 pub const legs: [Leg] = [
-  Leg { shape: :resting, name: "Resting", goal: 17_000 },
+  Leg { shape: :resting, name: "Resting", goal: 16_000 },
   Leg { shape: :running, name: "Running", goal: 15_000 },
   Leg { shape: :split, name: "Split", goal: 11_000 },
-  Leg { shape: :scattered, name: "Scattered", goal: 15_000 },
+  Leg { shape: :scattered, name: "Scattered", goal: 14_000 },
   Leg { shape: :strung_out, name: "Strung out", goal: 13_000 },
 ]
 

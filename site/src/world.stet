@@ -1,4 +1,5 @@
 // All that moves. The page steps a World 60 times a second, and look/scene.stet draws it.
+import gpu
 import shading { Camera2d }
 import ./curtain { Curtain }
 import ./gulls { Gull }
@@ -9,9 +10,14 @@ import ./rules/stock { Haul, Herring }
 import ./school { School }
 import ./space { step_seconds }
 import ./splash { Splash }
+import ./trip { Trip }
 import ./whale { Whale }
 
+// What a person can choose with a button.
+pub type Mode = new_trip | free_play
+
 // `is_on_its_own` says that a hunt is under way which was begun by the whale, and not by a person.
+// `trip` is none in free play, and `uncounted` is a catch of its that the GPU has yet to tell.
 pub type World {
   pub camera: Camera2d,
   pub readonly school: School,
@@ -20,6 +26,8 @@ pub type World {
   pub readonly flock: List<Gull>,
   pub readonly splashes: List<Splash> = [],
   pub readonly is_on_its_own: Bool = false,
+  pub readonly trip: Trip? = none,
+  uncounted: gpu.Value<u32>? = none,
   instinct: Instinct,
   curtain: Curtain,
   steps: Int = 0,
@@ -67,7 +75,28 @@ spec fn World.herring(self) -> [Herring] { @school.stock.fish.items() }
 // Whether a person is holding the pointer down.
 spec fn World.is_pressed(self) -> Bool { @hunt.is_held and not @instinct.is_drawing() }
 
+spec fn World.has_net_or_may_begin(self) -> Bool {
+  @hunt.phase == :blowing or (@hunt.phase == :cruising and (@trip is none or @trip?.stage == :open))
+}
+
 pub fn World.time(self) -> F32 { F32(@steps) * step_seconds }
+
+// In a trip, a net can only be begun in an open hunt.
+fn World.may_begin(self) -> Bool { @trip is none or @trip?.stage == :open }
+
+// A person can't choose a mode during a net of their own, or any lunge.
+pub fn World.may_choose(self) -> Bool {
+  @hunt.phase is :cruising | :giving_up or @instinct.is_drawing()
+}
+
+// Drops any trip that's under way, and makes the whale give up any net of its own.
+pub fn World.choose(edit self, mode: Mode) {
+  if not @may_choose() { return }
+  if @instinct.is_drawing() { @hunt.obey(:cancel) }
+  @instinct.defer_to(:cancel)
+  @trip = if mode == :new_trip { Trip() } else { none }
+  @uncounted = none
+}
 
 // The whale takes a moment to give up a net, and gestures have to wait until it has.
 pub fn World.is_listening(self) -> Bool { @hunt.phase != :giving_up }
@@ -83,8 +112,9 @@ pub fn World.obey(edit self, gesture: Gesture) {
   // Moving the pointer never ends a net, whoever is drawing it.
   claim if gesture is :move(_) and old @hunt.phase == :blowing { @hunt.phase == :blowing }
 
-  // A person's release, and nothing else that they do, starts a lunge unless one is under way.
-  claim if old @is_pressed() and gesture is :release and old @hunt.phase is not :rising | :gulping {
+  // A person's release, and nothing else that they do, starts a lunge, unless one is under way
+  // or a trip has no hunt open.
+  claim if old @is_pressed() and gesture is :release and old @has_net_or_may_begin() {
     @hunt.countdown() == 50 and not @is_on_its_own
   } else {
     @hunt.countdown() == old @hunt.countdown()
@@ -104,14 +134,21 @@ pub fn World.obey(edit self, gesture: Gesture) {
   }
 
   @instinct.defer_to(gesture)
-  @hunt.obey(gesture)
+  @hunt.obey(gesture, may_begin: @may_begin())
+  if edit @trip is some(under_way) { under_way.follow(@hunt.phase) }
 }
 
-// Instinct only begins a hunt when the last one is over, and nobody is pressing.
+// Instinct only begins a hunt in free play, when the last one is over and nobody is pressing.
 fn World.step_hunt(edit self) {
   is_left_alone = @hunt.is_idle() or @instinct.is_drawing()
-  @hunt.step()
+  @hunt.step(may_begin: @may_begin())
   if @hunt.phase == :cruising { @is_on_its_own = false }
+  if edit @trip is some(under_way) {
+    under_way.step()
+    under_way.follow(@hunt.phase)
+    return
+  }
+
   if not is_left_alone { return }
 
   // The school swims on a little before it notices the bubbles.
@@ -154,7 +191,7 @@ pub fn World.step(edit self) -> Haul? {
   // A person who's pressing gets a net once the whale is free, and only they can end it. The
   // whale's own net ends in a lunge.
   claim @is_pressed() == old @is_pressed()
-  claim if old @is_pressed() and old @hunt.phase is :cruising | :blowing { @hunt.phase == :blowing }
+  claim if old @is_pressed() and old @has_net_or_may_begin() { @hunt.phase == :blowing }
   claim if old @instinct.is_drawing() { @instinct.is_drawing() or @hunt.countdown() == 50 }
 
   // A release has just one catch, as its countdown runs out. Only the whale's own net can be let
@@ -194,12 +231,28 @@ pub fn World.step(edit self) -> Haul? {
   for edit gull in @flock { gull.fly(@hunt, time) }
   splash.settle(edit @splashes)
   @curtain.hang(@hunt.net.breath)
-  @school.step(@curtain, @whale, time, @camera.size)
+  plan = @trip?.plan() else Plan {}
+  @school.step(@curtain, @whale, time, @camera.size, plan)
   if @hunt.phase == :cruising { @school.forget_crossings() }
 
   // The catch can be seen until the mouth has closed, so it isn't replaced till then.
-  if @hunt.phase != :gulping { @school.welcome(route.entrance(time, @camera.size), Plan {}) }
+  if @hunt.phase != :gulping { @school.welcome(route.entrance(time, @camera.size), plan) }
   if not @hunt.has_just_begun(:gulping) { return none }
   @splashes.push(Splash { at: @hunt.mouth, heading: @whale.heading })
-  @school.lunge(@hunt.mouth)
+  haul = @school.lunge(@hunt.mouth)
+  if @trip is not none { @uncounted = haul.caught }
+  haul
+}
+
+// Asks the GPU for what a trip has to know: its last catch, and whether its next hunt can open.
+// That may mean a wait, so call this once a frame has been drawn.
+pub fn World.take_stock(edit self) {
+  time = @time()
+  if edit @trip is some(under_way) {
+    if @uncounted.take() is some(caught) { under_way.score(await caught.read()) }
+    if not under_way.take_look() or @hunt.phase != :cruising { return }
+    if await @school.stock.count_gone().read() > 0 { return }
+    has_formed = await @school.has_formed(under_way.leg().shape, time, @camera.size)
+    if has_formed or under_way.is_overdue() { under_way.open() }
+  }
 }

@@ -126,6 +126,7 @@ fn Herring.fate(self, mouth: Spot) -> Fate {
   claim (result == :caught) == (not @is_caught and is_within(@spot, mouth))
   claim (result == :broke_out) == (gets_away and @has_crossed)
   claim (result == :missed) == (gets_away and not @has_crossed)
+  claim (result == :gone) == @is_caught
 
   if @is_caught { return :gone }
   if is_in_mouth(@spot, mouth) { return :caught }
@@ -186,6 +187,13 @@ pub fn Stock.count(self, fate: Fate, mouth: Spot) -> gpu.Value<u32> {
     gpu.Buffer.filled_by(batch_count, batch => count_batch(@fish.items(), batch, fate, mouth))
   proof batches_add_up(@fish.items(), counts.items(), fate, mouth)
   gpu.Value.made_by(() => total(counts.items()))
+}
+
+// How many fish have been caught, and not yet replaced. Any mouth gives the same answer.
+pub fn Stock.count_gone(self) -> gpu.Value<u32> {
+  claim result.get() == @fish.size - count_in_sea(@fish.items())
+
+  @count(:gone, Spot { x: 0, y: 0 })
 }
 
 // There are too few fish for this to wrap, so `+%` only spares the shader a guard.
