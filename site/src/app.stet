@@ -34,6 +34,7 @@ task find_gpu {
     if @has_gpu == true {
       await gpu.lost()
       @has_gpu = none
+      score.lose_world()
     }
 
     await sleep(2s)
@@ -60,14 +61,21 @@ task play {
     unspent = min(unspent + now - last_frame, 4.25 * step_ms)
     last_frame = now
     world.camera = fit(canvas)
-    while world.is_listening() and input.take_gesture() is some(gesture) { world.obey(gesture) }
+    while world.is_listening() and input.take_order() is some(order) {
+      match order {
+        :gesture(gesture) => world.obey(gesture)
+        :choice(mode) => world.choose(mode)
+      }
+    }
+
     while unspent >= step_ms {
       if world.step() is some(haul) { score.record(haul, not world.is_on_its_own) }
       unspent -= step_ms
     }
 
-    score.follow(world)
     scene.draw(world, canvas, not wants_stillness.matches)
+    await world.take_stock()
+    score.follow(world)
   }
 }
 

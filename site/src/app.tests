@@ -1,5 +1,5 @@
 import math { tau }
-import test_tabs { BrowserTab, TestColor, css, open_blank_tab, open_tab, wait }
+import test_tabs { BrowserTab, TestColor, css, becomes_true, open_blank_tab, open_tab, wait }
 
 with test_tabs
 
@@ -63,13 +63,33 @@ fn number(text: Str) -> Int {
 }
 
 // The herring in the sea, the last catch and the best.
-fn figures(tab: BrowserTab) -> List<Int> { tab.texts(css("header dd")).map(text => number(text)) }
+fn figures(tab: BrowserTab) -> List<Int> { tab.texts(css(".figures dd")).map(text => number(text)) }
 
 fn labels(tab: BrowserTab) -> List<Text> { tab.texts(css("dt")).map(label => label.lower_ascii()) }
 
 // The fish that were caught, broke out and were missed, or nothing if there's no report.
 fn report_counts(tab: BrowserTab) -> List<Int> {
   tab.texts(css(".report dd")).map(text => number(text))
+}
+
+// A trip's hunt, its goal, the total and the stars, or nothing in free play.
+fn progress(tab: BrowserTab) -> List<Text> { tab.texts(css(".trip h2, .trip dd")) }
+
+const gathering = "The herring are gathering…"
+const invitation = "Hold and draw a spiral around the herring. Let go to lunge."
+
+// Waits for the herring to gather, and then for the hunt to open on a full sea.
+fn wait_for_hunt(tab: BrowserTab) {
+  tab.set_gpu_drawing(false)
+  expect becomes_true(3s, () => advice(tab) == gathering)
+  expect becomes_true(12s, () => advice(tab) == invitation)
+  expect figures(tab)[0] == 30_000
+}
+
+fn click_at(tab: BrowserTab, x: F64, y: F64) {
+  point_at(tab, x, y)
+  tab.pointer_down()
+  tab.pointer_up()
 }
 
 // ## What things look like by day
@@ -184,7 +204,7 @@ test "the whale cruises by, and comes up open-mouthed inside the ring that was a
   expect percent_near(tab, -40.0, 12.5, 1.0, is_bright) > 40
 }
 
-test "the whale draws a net on its own, and its catch isn't the viewer's best" {
+test "the whale draws a net on its own, its catch isn't the viewer's best, and a trip can follow" {
   set_time_limit(40m)
   tab = open_sea()
   skip_ahead(tab, 16s)
@@ -195,6 +215,15 @@ test "the whale draws a net on its own, and its catch isn't the viewer's best" {
   skip_ahead(tab, 2s)
   expect figures(tab)[1] > 15_000 and figures(tab)[2] == 0
   expect labels(tab)[1] == "whale's catch" and report_counts(tab).is_empty()
+
+  // A trip can be started by keyboard, once that lunge is over.
+  tab.press("tab")
+  tab.press("enter")
+  expect tab.is_focused("Start a trip") and tab.is_disabled("Start a trip")
+  expect becomes_true(3s, () => tab.is_enabled("Start a trip")) and progress(tab).is_empty()
+  tab.press("enter")
+  wait_for_hunt(tab)
+  expect progress(tab) == ["Hunt 1 of 5: Resting", "16,000", "0", "0"] and air(tab) == 420
 }
 
 test "a quick click takes over from the whale, and makes a lunge that's the viewer's own" {
@@ -299,5 +328,43 @@ test "a new sea takes the pointer as it is, whatever it did in the old one or si
     expect number(tab.texts(css(".tally b"))[0]) < 100
   } else {
     expect advice(tab) == "Hold and draw a spiral around the herring. Let go to lunge."
+  }
+}
+
+test "leaving a trip, a reload and a lost GPU each go back to free play, and keep a best catch" {
+  set_time_limit(40m)
+  tab = open_sea()
+  tab.store(:local, "best catch", "12000")
+  tab.reload()
+  skip_ahead(tab, 200ms)
+  expect figures(tab) == [30_000, 0, 12_000]
+
+  tab.click("Start a trip")
+  wait_for_hunt(tab)
+  draw_spiral(tab, 3.0, 1.0, 20.0, 9.0, turns: 3.0)
+  expect tab.is_disabled("Leave trip")
+  tab.pointer_up()
+  skip_ahead(tab, 1200ms)
+  caught = figures(tab)[1]
+  expect caught >= 16_000 and figures(tab)[2] == caught and tab.is_disabled("Leave trip")
+  expect progress(tab) == ["Hunt 1 of 5: Resting", "16,000", caught.with_commas(), "1"]
+  skip_ahead(tab, 2s)
+
+  // A button never lunges, and the report lasts until the next trip begins.
+  tab.click("Leave trip")
+  skip_ahead(tab, 200ms)
+  expect progress(tab).is_empty() and advice(tab) == invitation and report_counts(tab)[0] == caught
+
+  for is_reloaded in [false, true] {
+    tab.click("Start a trip")
+    skip_ahead(tab, 400ms)
+    expect progress(tab) == ["Hunt 1 of 5: Resting", "16,000", "0", "0"]
+    expect report_counts(tab).is_empty()
+
+    if is_reloaded { tab.reload() } else { tab.lose_gpu(missing_for: 1s) }
+    skip_ahead(tab, 100ms)
+    expect progress(tab).is_empty()
+    expect becomes_true(3s, () => tab.is_enabled("Start a trip"))
+    expect progress(tab).is_empty() and advice(tab) == invitation and figures(tab)[2] == caught
   }
 }

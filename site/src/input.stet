@@ -1,9 +1,13 @@
-// Keeps what the pointer has done until the world is ready for it, so that no quick tap is missed.
+// Keeps what the pointer and the buttons have done until the world is ready for it, so that no
+// quick tap is missed.
 import shading { Vec2, clamp, vec2 }
 import ./hunt { Gesture }
 import ./space
+import ./world { Mode }
 
-var gestures: List<Gesture> = []
+pub type Order = gesture(Gesture) | choice(Mode)
+
+var orders: List<Order> = []
 
 // The pointer that's drawing. A second finger is ignored until this one lifts.
 var holder: Int? = none
@@ -13,30 +17,32 @@ var place = space.middle
 
 // A new world is told only whether the pointer is down, and nothing of what it did before.
 pub fn start_afresh() {
-  @gestures = if @holder is none { [] } else { [:press(@place)] }
+  @orders = if @holder is none { [] } else { [:gesture(:press(@place))] }
 }
 
-pub fn take_gesture() -> Gesture? {
-  if @gestures.is_empty() { none } else { @gestures.remove(0) }
+pub fn take_order() -> Order? {
+  if @orders.is_empty() { none } else { @orders.remove(0) }
 }
+
+pub fn choose(mode: Mode) { @orders.push(:choice(mode)) }
 
 pub fn press(event: PointerEvent) {
   if event.button != 0 or is_another(event) { return }
   (@holder, @place) = (event.id, place_of(event))
-  @gestures.push(:press(@place))
+  @orders.push(:gesture(:press(@place)))
 }
 
 pub fn move(event: PointerEvent) {
   if is_another(event) { return }
-  if @gestures.last() is some(:move(_)) { _ = @gestures.pop() }
+  if @orders.last() is some(:gesture(:move(_))) { _ = @orders.pop() }
   @place = place_of(event)
-  @gestures.push(:move(@place))
+  @orders.push(:gesture(:move(@place)))
 }
 
 pub fn end(event: PointerEvent, gesture: Gesture) {
   if @holder != event.id { return }
   @holder = none
-  @gestures.push(gesture)
+  @orders.push(:gesture(gesture))
 }
 
 fn is_another(event: PointerEvent) -> Bool { @holder is some(id) and id != event.id }

@@ -30,3 +30,5 @@ progress::-webkit-progress-value { background: #9cf0ea; transition: width 0.25s;
 progress::-moz-progress-bar { background: #9cf0ea; }
 
 .report p { color: #ffdf94; }
+h2 { margin: 0; color: #ffdf94; font: italic 1.1rem/1.3 Georgia, serif; font-variant-numeric: lining-nums; }
+button { pointer-events: auto; text-shadow: none; }

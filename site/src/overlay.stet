@@ -1,13 +1,17 @@
 // The words and numbers that lie over the sea.
+import ./input
 import ./report { Report }
 import ./rules/breath
 import ./score
+import ./trip { Trip }
 
 // This many escaping fish are a breakout, and not just a few strays.
 const breakout = 1500
 
 fn advice() -> Text {
   match score.phase {
+    :cruising | :giving_up if score.current_trip?.stage is some(:gathering | :scored) =>
+      "The herring are gathering…"
     :cruising | :giving_up => "Hold and draw a spiral around the herring. Let go to lunge."
     :blowing if score.is_on_its_own => "The whale is hunting on its own. Press to take over."
     :blowing if score.escaping >= breakout => "They're bursting through!"
@@ -20,8 +24,9 @@ fn advice() -> Text {
 
 pub view Overlay() {
   <header>
-    <h1>"The Bubble Net"</h1>
-    <dl>
+    <h1 class.sr-only={score.current_trip is not none}>"The Bubble Net"</h1>
+    if score.current_trip is some(under_way) { <Progress under_way={under_way}/> }
+    <dl class="figures">
       <Figure label="In the sea" count={score.in_sea}/>
       <Figure
         label={if score.is_whales_catch { "Whale's catch" } else { "Last catch" }}
@@ -29,6 +34,17 @@ pub view Overlay() {
       />
       <Figure label="Your best" count={score.best_catch}/>
     </dl>
+    // A button that was really disabled would lose the keyboard's focus at every lunge.
+    <button
+      aria-disabled={not score.may_choose}
+      on.click={
+        if score.may_choose {
+          input.choose(if score.current_trip is none { :new_trip } else { :free_play })
+        }
+      }
+    >
+      if score.current_trip is none { "Start a trip" } else { "Leave trip" }
+    </button>
   </header>
   <footer>
     if score.phase is :blowing | :rising {
@@ -44,6 +60,17 @@ pub view Overlay() {
     <p role="status">{advice()}</p>
     <label>"Breath" <progress max={breath.capacity} value={score.air}></progress></label>
   </footer>
+}
+
+view Progress(under_way: Trip) {
+  <section class="trip" aria-label="Trip">
+    <h2>"Hunt {under_way.number()} of {trip.legs.size}: {under_way.leg().name}"</h2>
+    <dl>
+      <Figure label="Goal" count={under_way.leg().goal}/>
+      <Figure label="Total" count={under_way.total()}/>
+      <Figure label="Stars" count={under_way.stars()}/>
+    </dl>
+  </section>
 }
 
 view LungeReport(counts: Report) {

@@ -8,10 +8,13 @@ import ./rules/breath
 import ./rules/stock { Haul }
 import ./school
 import ./space
+import ./trip { Trip }
 import ./world { World }
 
 pub var phase = Phase.cruising
 pub var is_on_its_own = false
+pub var may_choose = false
+pub var current_trip: Trip? = none
 pub var air: Int = breath.capacity
 pub var in_sea: Int = school.full_size
 pub var in_reach = 0
@@ -27,7 +30,10 @@ pub fn follow(world: World) {
   @phase = world.hunt.phase
   @is_on_its_own = world.is_on_its_own
   @air = if @phase == :cruising { breath.capacity } else { world.hunt.net.breath.air }
-  if @phase is :blowing | :rising | :giving_up { @last_report = none }
+  (@may_choose, @current_trip) = (world.may_choose(), world.trip)
+
+  // A report lasts until the next net or trip begins.
+  if @phase is :blowing | :rising | :giving_up or world.trip?.breaths == 0 { @last_report = none }
   if show_counts.running { return }
 
   herring = world.school.stock
@@ -37,6 +43,9 @@ pub fn follow(world: World) {
     herring.fish.count(one => one.is_escaping()),
   )
 }
+
+// A trip goes down with its GPU, and no other can begin until there's a new one.
+pub fn lose_world() { (@may_choose, @current_trip) = (false, none) }
 
 action show_counts(swimming: gpu.Value<u32>, within: gpu.Value<u32>, fleeing: gpu.Value<u32>) {
   skip if running

@@ -66,6 +66,12 @@ pub fn Trip.total(self) -> Int {
   @catches.sum(caught => Int(caught))
 }
 
+pub fn Trip.stars(self) -> Int {
+  var earned = 0
+  for k, caught in @catches { earned += Int(legs[k].is_starred_by(caught)) }
+  earned
+}
+
 // The herring set off for their next shape as soon as a hunt has been scored.
 pub fn Trip.plan(self) -> Plan {
   next = legs.get(@catches.size) else return Plan {}

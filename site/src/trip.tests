@@ -22,6 +22,7 @@ test "a trip is five hunts in order, and its total is the sum of their catches" 
   expect trip.stage == :finished
     and trip.catches == [19_000, 0, 300, 20, 1]
     and trip.total() == 19_321
+    and trip.stars() == 1
 }
 
 test "a hunt keeps its number until its lunge is over" {
