@@ -63,7 +63,11 @@ fn number(text: Str) -> Int {
 }
 
 // The herring in the sea, the last catch and the best.
-fn figures(tab: BrowserTab) -> List<Int> { tab.texts(css(".figures dd")).map(text => number(text)) }
+fn figures(tab: BrowserTab) -> List<Int> {
+  tab.texts(css(".figures dd"))[..3].map(text => number(text))
+}
+
+fn best_trip(tab: BrowserTab) -> Int { number(tab.texts(css(".figures dd"))[3]) }
 
 fn labels(tab: BrowserTab) -> List<Text> { tab.texts(css("dt")).map(label => label.lower_ascii()) }
 
@@ -81,7 +85,7 @@ const invitation = "Hold and draw a spiral around the herring. Let go to lunge."
 // Waits for the herring to gather, and then for the hunt to open on a full sea.
 fn wait_for_hunt(tab: BrowserTab) {
   tab.set_gpu_drawing(false)
-  expect becomes_true(3s, () => advice(tab) == gathering)
+  expect becomes_true(4s, () => advice(tab) == gathering)
   expect becomes_true(12s, () => advice(tab) == invitation)
   expect figures(tab)[0] == 30_000
 }
@@ -139,7 +143,7 @@ test "bubbles rise where the pointer was dragged" {
 test "a lunge's catch leaves the sea, is shown, and is remembered" {
   set_time_limit(40m)
   tab = open_sea()
-  expect labels(tab) == ["in the sea", "last catch", "your best"]
+  expect labels(tab) == ["in the sea", "last catch", "your best", "best trip"]
   expect figures(tab) == [30_000, 0, 0] and air(tab) == 420
   expect advice(tab) == "Hold and draw a spiral around the herring. Let go to lunge."
 
@@ -152,7 +156,7 @@ test "a lunge's catch leaves the sea, is shown, and is remembered" {
   caught = figures(tab)[1]
   expect 2000 < caught < 6000 and figures(tab) == [30_000 - caught, caught, caught]
   expect tab.texts(css(".tally")) == ["{caught.with_commas()} caught"]
-  expect labels(tab)[3..] == ["caught", "broke out", "missed"]
+  expect labels(tab)[4..] == ["caught", "broke out", "missed"]
   expect report_counts(tab) == [caught, 0, 30_000 - caught]
 
   // A lunge in empty water is the last catch, but isn't the best. Newcomers arrive meanwhile.
@@ -337,7 +341,7 @@ test "leaving a trip, a reload and a lost GPU each go back to free play, and kee
   tab.store(:local, "best catch", "12000")
   tab.reload()
   skip_ahead(tab, 200ms)
-  expect figures(tab) == [30_000, 0, 12_000]
+  expect figures(tab) == [30_000, 0, 12_000] and best_trip(tab) == 0
 
   tab.click("Start a trip")
   wait_for_hunt(tab)
@@ -366,5 +370,95 @@ test "leaving a trip, a reload and a lost GPU each go back to free play, and kee
     expect progress(tab).is_empty()
     expect becomes_true(3s, () => tab.is_enabled("Start a trip"))
     expect progress(tab).is_empty() and advice(tab) == invitation and figures(tab)[2] == caught
+    expect best_trip(tab) == 0
   }
+}
+
+const hunts = [
+  "Resting 16,000", "Running 15,000", "Split 11,000", "Scattered 14,000", "Strung out 13,000",
+]
+
+// The final table's rows, where no catch has earned a star.
+fn starless_rows(catches: [Int]) -> List<Text> {
+  List.filled_by(5, k => "{k + 1}. {hunts[k]} {catches[k].with_commas()}")
+}
+
+test "a trip of bare clicks has five lunges and no stars, and its total is the best trip" {
+  set_time_limit(40m)
+  tab = open_sea()
+  tab.click("Start a trip")
+  var catches = List<Int>()
+  for k, (x, y) in [(0.0, 0.0), (-12.0, 8.0), (25.0, 0.0), (0.0, 0.0), (0.0, 0.0)] {
+    tab.set_gpu_drawing(false)
+    expect becomes_true(3s, () => advice(tab) == gathering)
+    click_at(tab, 0.0, 0.0)
+    wait_for_hunt(tab)
+    expect progress(tab)[..2].join(" ") == "Hunt {k + 1} of 5: {hunts[k]}"
+    expect progress(tab)[2..] == [catches.sum().with_commas(), "0"]
+
+    click_at(tab, x, y)
+    skip_ahead(tab, 1200ms)
+    catches.push(report_counts(tab)[0])
+    expect catches[k] > 500 and report_counts(tab).sum() == 30_000
+  }
+
+  expect best_trip(tab) == 0
+  skip_ahead(tab, 2s)
+  expect tab.is_focused("Another trip")
+  click_at(tab, 20.0, 0.0)
+  skip_ahead(tab, 1200ms)
+  expect tab.texts(css("tbody tr")) == starless_rows(catches) and figures(tab)[1] == catches[4]
+  expect tab.texts(css("h2")) == ["Total {catches.sum().with_commas()}, with 0 stars"]
+  expect best_trip(tab) == catches.sum() and figures(tab)[2] == catches.max()
+
+  tab.press_in("Another trip", "space")
+  skip_ahead(tab, 200ms)
+  expect progress(tab) == ["Hunt 1 of 5: Resting", "16,000", "0", "0"]
+  tab.reload()
+  expect best_trip(tab) == catches.sum()
+}
+
+test "an interrupted touch scores 0 with no report, and a lower total leaves the best trip alone" {
+  set_time_limit(40m)
+  tab = open_sea()
+  tab.store(:local, "best trip", "90000")
+  tab.click("Start a trip")
+  wait_for_hunt(tab)
+  draw_spiral(tab, 3.0, 1.0, 20.0, 9.0, turns: 3.0)
+  tab.pointer_up()
+  wait_for_hunt(tab)
+  caught = report_counts(tab)[0]
+
+  // Half of a ring, in hunt 2.
+  tab.finger_down(css("canvas"), 640.0, 300.0)
+  for (x, y) in [(593.0, 413.0), (480.0, 460.0), (367.0, 413.0), (320.0, 300.0)] {
+    tab.finger_move(css("canvas"), x, y)
+    skip_ahead(tab, 200ms)
+  }
+
+  tab.cancel_touch()
+  skip_ahead(tab, 300ms)
+  expect progress(tab) == ["Hunt 3 of 5: Split", "11,000", caught.with_commas(), "1"]
+  expect figures(tab) == [30_000, caught, caught] and report_counts(tab).is_empty()
+
+  // A press that's held while they gather begins the net.
+  for _ in 3..=5 {
+    tab.finger_down(css("canvas"), 700.0, 300.0)
+    skip_ahead(tab, 100ms)
+    expect advice(tab) == gathering
+    expect becomes_true(12s, () => advice(tab).starts_with("Close in gently.")) and air(tab) == 420
+    tab.cancel_touch()
+    skip_ahead(tab, 300ms)
+  }
+
+  expect tab.texts(css("tbody tr"))[0] == "1. Resting 16,000 {caught.with_commas()} ★"
+  expect tab.texts(css("tbody tr"))[1..] == starless_rows([caught, 0, 0, 0, 0])[1..]
+  expect tab.texts(css("h2")) == ["Total {caught.with_commas()}, with 1 star"]
+  expect best_trip(tab) == 90_000
+
+  tab.click("Free play")
+  skip_ahead(tab, 200ms)
+  expect advice(tab) == invitation
+    and tab.is_enabled("Start a trip")
+    and tab.count(css("table")) == 0
 }

@@ -3,6 +3,7 @@ import ./input
 import ./report { Report }
 import ./rules/breath
 import ./score
+import ./summary { Summary }
 import ./trip { Trip }
 
 // This many escaping fish are a breakout, and not just a few strays.
@@ -23,9 +24,11 @@ fn advice() -> Text {
 }
 
 pub view Overlay() {
+  live is_in_trip = score.current_trip is not none and score.finished_trip is none
+
   <header>
-    <h1 class.sr-only={score.current_trip is not none}>"The Bubble Net"</h1>
-    if score.current_trip is some(under_way) { <Progress under_way={under_way}/> }
+    <h1 class.sr-only={@is_in_trip}>"The Bubble Net"</h1>
+    if @is_in_trip and score.current_trip is some(under_way) { <Progress under_way={under_way}/> }
     <dl class="figures">
       <Figure label="In the sea" count={score.in_sea}/>
       <Figure
@@ -33,18 +36,21 @@ pub view Overlay() {
         count={score.last_catch else 0}
       />
       <Figure label="Your best" count={score.best_catch}/>
+      <Figure label="Best trip" count={score.best_trip}/>
     </dl>
-    // A button that was really disabled would lose the keyboard's focus at every lunge.
-    <button
-      aria-disabled={not score.may_choose}
-      on.click={
-        if score.may_choose {
-          input.choose(if score.current_trip is none { :new_trip } else { :free_play })
+    if score.finished_trip is none {
+      // A button that was really disabled would lose the keyboard's focus at every lunge.
+      <button
+        aria-disabled={not score.may_choose}
+        on.click={
+          if score.may_choose {
+            input.choose(if @is_in_trip { :free_play } else { :new_trip })
+          }
         }
-      }
-    >
-      if score.current_trip is none { "Start a trip" } else { "Leave trip" }
-    </button>
+      >
+        if @is_in_trip { "Leave trip" } else { "Start a trip" }
+      </button>
+    }
   </header>
   <footer>
     if score.phase is :blowing | :rising {
@@ -57,8 +63,12 @@ pub view Overlay() {
     <div role="status">
       if score.last_report is some(counts) { <LungeReport counts={counts}/> }
     </div>
-    <p role="status">{advice()}</p>
-    <label>"Breath" <progress max={breath.capacity} value={score.air}></progress></label>
+    if score.finished_trip is some(finished) {
+      <Summary finished={finished}/>
+    } else {
+      <p role="status">{advice()}</p>
+      <label>"Breath" <progress max={breath.capacity} value={score.air}></progress></label>
+    }
   </footer>
 }
 

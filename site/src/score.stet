@@ -26,10 +26,19 @@ pub var last_report: Report? = none
 live saved_best = storage.slot("best catch", 0)
 pub live best_catch = @saved_best.value
 
+live saved_best_trip = storage.slot("best trip", 0)
+pub live best_trip = @saved_best_trip.value
+
+pub live finished_trip: Trip? = if @current_trip?.stage == :finished { @current_trip } else { none }
+
 pub fn follow(world: World) {
   @phase = world.hunt.phase
   @is_on_its_own = world.is_on_its_own
   @air = if @phase == :cruising { breath.capacity } else { world.hunt.net.breath.air }
+  if world.trip is some(latest) and latest.stage == :finished and @finished_trip is none {
+    save_trip(latest)
+  }
+
   (@may_choose, @current_trip) = (world.may_choose(), world.trip)
 
   // A report lasts until the next net or trip begins.
@@ -42,6 +51,13 @@ pub fn follow(world: World) {
     herring.count(:caught, space.spot_at(world.hunt.mouth)),
     herring.fish.count(one => one.is_escaping()),
   )
+}
+
+fn save_trip(finished: Trip) {
+  proved require finished.stage == :finished
+
+  total = finished.total()
+  @saved_best_trip.change(it => it = max(it, total))
 }
 
 // A trip goes down with its GPU, and no other can begin until there's a new one.
