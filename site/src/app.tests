@@ -158,6 +158,7 @@ test "a lunge's catch leaves the sea, is shown, and is remembered" {
   expect tab.texts(css(".tally")) == ["{caught.with_commas()} caught"]
   expect labels(tab)[4..] == ["caught", "broke out", "missed"]
   expect report_counts(tab) == [caught, 0, 30_000 - caught]
+  expect_phone_layout(tab, 725.0)
 
   // A lunge in empty water is the last catch, but isn't the best. Newcomers arrive meanwhile.
   skip_ahead(tab, 1800ms)
@@ -383,6 +384,22 @@ fn starless_rows(catches: [Int]) -> List<Text> {
   List.filled_by(5, k => "{k + 1}. {hunts[k]} {catches[k].with_commas()}")
 }
 
+// On an upright phone, the words have to be on the screen and apart, and have to leave the school
+// the rows of pixels from 125 to `clear_to`.
+fn expect_phone_layout(tab: BrowserTab, clear_to: F64) {
+  tab.resize(390, 844)
+  boxes = tab.bounding_boxes(css("h1:not(.sr-only), h2, dt, dd, button, footer p, label, tr"))
+  for k, box in boxes {
+    expect box.x >= 0 and box.x + box.width <= 390 and box.y >= 0 and box.y + box.height <= 844
+    expect not boxes[..k].any(other => other.overlaps(box))
+  }
+
+  header = tab.bounding_box(css("header"))
+  expect header.y + header.height <= 125 and tab.bounding_box(css("footer")).y >= clear_to
+  expect not tab.overflows_horizontally(css("header, footer, dl, .catches"))
+  tab.resize(960, 600)
+}
+
 test "a trip of bare clicks has five lunges and no stars, and its total is the best trip" {
   set_time_limit(40m)
   tab = open_sea()
@@ -395,9 +412,11 @@ test "a trip of bare clicks has five lunges and no stars, and its total is the b
     wait_for_hunt(tab)
     expect progress(tab)[..2].join(" ") == "Hunt {k + 1} of 5: {hunts[k]}"
     expect progress(tab)[2..] == [catches.sum().with_commas(), "0"]
+    expect_phone_layout(tab, 725.0)
 
     click_at(tab, x, y)
     skip_ahead(tab, 1200ms)
+    expect_phone_layout(tab, 725.0)
     catches.push(report_counts(tab)[0])
     expect catches[k] > 500 and report_counts(tab).sum() == 30_000
   }
@@ -405,6 +424,7 @@ test "a trip of bare clicks has five lunges and no stars, and its total is the b
   expect best_trip(tab) == 0
   skip_ahead(tab, 2s)
   expect tab.is_focused("Another trip")
+  expect_phone_layout(tab, 540.0)
   click_at(tab, 20.0, 0.0)
   skip_ahead(tab, 1200ms)
   expect tab.texts(css("tbody tr")) == starless_rows(catches) and figures(tab)[1] == catches[4]

@@ -7,9 +7,10 @@ import ./space { luck }
 const shoal_count = 7
 const share_in_shoals: F32 = 0.06
 
-pub type Shape = resting | running | split | scattered | strung_out
+// Each of these is a hunt's but `aside`, which keeps the school clear of a trip's final table.
+pub type Shape = resting | running | split | scattered | strung_out | aside
 
-// What the school is to do. While it's gathering for a hunt, newcomers arrive faster.
+// What the school is to do. While it's gathering, newcomers arrive faster.
 pub data Plan { shape: Shape = :resting, is_gathering: Bool = false }
 
 // The place that a fish keeps near, and how far it roams from there.
@@ -20,12 +21,17 @@ pub fn school_center(time: F32, view: Vec2) -> Vec2 {
   space.middle + vec2(sin(time * 0.11), sin(time * 0.17)) * (view * 0.3 - 17).max(vec2(2, 2))
 }
 
-// A school that's free to roam falls back into a ball. So in any other shape, each fish keeps near
-// a place of its own. These are laid out on a disc, which turns so that no fish has to hover.
+// A school that's free to roam falls back into a ball. So in the shapes that aren't one, each fish
+// keeps near a place of its own. These are laid out on a disc, which turns so that no fish has to
+// hover.
 fn home_in(shape: Shape, fish: i32, time: F32, view: Vec2) -> Home {
   own = direction(luck(fish, 2) * tau + time * 0.12) * sqrt(luck(fish, 3))
   match shape {
     :resting => Home { center: school_center(time, view), radius: 15 }
+    :aside => Home {
+      center: space.middle + if view.x > view.y { vec2(14, 0) } else { vec2(0, -14) },
+      radius: 15,
+    }
     :running => in_window(direction(time * 0.4) * vec2(23, 13) + own * 14, 3, view)
     :split => in_window(vec2(F32(fish % 2 * 2 - 1) * 25, 0) + own * 10, 3, view)
     :scattered => in_window(own * 27, 0, view)
@@ -91,7 +97,7 @@ pub fn is_formed(shape: Shape, astray: u32, outlying: u32) -> Bool {
   match shape {
     :split => astray <= 60
     :scattered => astray <= 900 and outlying >= 12_000
-    :resting | :running | :strung_out => astray <= 900
+    :resting | :running | :strung_out | :aside => astray <= 900
   }
 }
 

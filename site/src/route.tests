@@ -1,5 +1,6 @@
 import ./curtain { Curtain }
 import ./school { School }
+import ./trip
 import ./whale { Whale }
 
 // Where each fish of the great school is, from the middle of the window: along it, and then across.
@@ -41,7 +42,7 @@ pub fn expect_shape(herring: School, shape: Shape, view: Vec2) {
   half = vec2(max(view.x, view.y), min(view.x, view.y)) / 2
   expect fish.count(at => at.x.abs() > half.x or at.y.abs() > half.y) < 300
   match shape {
-    :resting => expect 0.8 < width(fish) / resting_width < 1.2
+    :resting | :aside => expect 0.8 < width(fish) / resting_width < 1.2
     :running => {
       velocities = herring.motions.items().map(motion => motion.velocity)
       expect width(fish) < resting_width * 1.2 and middle_of(velocities).length() > 3
@@ -57,9 +58,9 @@ pub fn expect_shape(herring: School, shape: Shape, view: Vec2) {
   }
 }
 
-test "the herring swim into each shape, and keep to it" {
+test "the herring swim into each hunt's shape, and keep to it" {
   set_time_limit(10m)
-  (shape, view) = (each(Shape.all), vec2(120, 75))
+  (shape, view) = (each(trip.legs).shape, vec2(120, 75))
   var herring = School(school.full_size, view), formed_at: Int? = none
   for step in 0..10 * 60 {
     time = F32(step) / 60

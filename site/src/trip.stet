@@ -74,7 +74,7 @@ pub fn Trip.stars(self) -> Int {
 
 // The herring set off for their next shape as soon as a hunt has been scored.
 pub fn Trip.plan(self) -> Plan {
-  next = legs.get(@catches.size) else return Plan {}
+  next = legs.get(@catches.size) else return Plan { shape: :aside, is_gathering: true }
   Plan { shape: next.shape, is_gathering: @stage == :gathering }
 }
 

@@ -285,7 +285,7 @@ fn best_stroke(world: World, shape: route.Shape) -> Spiral {
   fish = route.offsets(world.school, world.camera.size)
   center = space.middle + route.middle_of(fish)
   match shape {
-    :resting => Spiral { center }
+    :resting | :aside => Spiral { center }
     :running => {
       velocity = route.middle_of(world.school.motions.items().map(motion => motion.velocity))
       Spiral { center: center + velocity, start: velocity.normalize_or_zero() * 21, pace: 0.75 }
@@ -333,17 +333,28 @@ fn thickest(world: World) -> Vec2 {
   guesses.max_by(at => fish.count(other => (other - at).max_abs_component() < 5)) else space.middle
 }
 
-test "on a phone each shape is in view, and a bare click on its thickest part earns no star" {
+// How many of the great school are outside these rows of pixels, on a phone that's 844 high.
+fn count_beyond(world: World, top: F32, bottom: F32) -> Int {
+  fish = route.offsets(world.school, world.camera.size)
+  fish.count(at => not (top < (at.x / world.camera.size.y + 0.5) * 844 < bottom))
+}
+
+// app.tests checks that the words keep outside the same rows.
+test "on a phone each shape is clear of the words, and a bare click on its thickest part earns no star" {
   set_time_limit(40m)
   var world = World(space.camera(390.0 / 844.0)), total = 0
   world.choose(:new_trip)
   for leg in legs {
     open_hunt(edit world, leg)
+    expect count_beyond(world, 125, 725) < 100
     world.obey(:press(thickest(world)))
     caught = finish_hunt(edit world)
     expect 1000 < caught < leg.goal
     total += caught
   }
+
+  for _ in 0..6 * 60 { _ = play_step(edit world) }
+  expect count_beyond(world, 125, 540) < 100
 
   // Nothing comes of a press on the sea once the trip is finished.
   click(edit world, space.middle)
