@@ -265,6 +265,15 @@ test "a net that's pulled too tight turns amber, and silver fish burst out of it
   expect tab.texts(css(".report p")) == ["Too tight: they burst through."]
 }
 
+test "a packed ball is glinting fish over dark ones, and not a flat disc" {
+  set_time_limit(40m)
+  tab = open_sea()
+  draw_spiral(tab, 3.0, 1.0, 20.0, 9.0, turns: 3.0)
+  look(tab)
+  expect percent_near(tab, 3.0, 1.0, 3.5, is_bright) > 10
+  expect percent_near(tab, 3.0, 1.0, 3.5, color => color.g < 100) > 10
+}
+
 test "a second finger is ignored, and a touch that's interrupted makes no lunge" {
   set_time_limit(40m)
   tab = open_sea()

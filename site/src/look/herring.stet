@@ -31,11 +31,14 @@ pub fn draw(edit pass: RenderPass, school: School, mouth: Vec2, light: Light) {
       fish = k * shuffle % count
       (herring, motion) = (school.stock.fish.items()[fish], school.motions.items()[fish])
 
-      // The first to be drawn are the deepest.
-      height = (F32(k) / F32(count)).powi(7)
-      reach = mix(0.4, 0.66, height) * (0.85 + luck(fish, 7) * 0.3)
+      // The first to be drawn are the deepest. A packed ball is far deeper than a school, so fewer
+      // of its fish are in the light, and those stand out against the rest.
+      packing = smoothstep(50, 110, school.crowd.patch(space.place_of(herring.spot)).density)
+      rank = F32(k) / F32(count)
+      height = mix(rank.powi(7), rank.powi(70), packing)
+      reach = mix(0.4, 0.66 + packing * 0.2, height) * (0.85 + luck(fish, 7) * 0.3)
       quad = try place(herring, motion, reach, mouth)
-      (back, flank) = colors(fish, herring, motion, height, light)
+      (back, flank) = colors(fish, herring, motion, height, packing, light)
       beat = light.time * (11 + luck(fish, 8) * 6)
       (quad, Skin { back, flank, beat, blur: light.pixel_size / reach })
     },
@@ -53,21 +56,30 @@ fn place(herring: Herring, motion: Motion, reach: F32, mouth: Vec2) -> Quad? {
 }
 
 // How much of its silver a fish shows. Neighbors turn together, so their flanks catch the sun
-// together, and flashes cross the school.
-fn glint(fish: i32, at: Vec2, motion: Motion, light: Light) -> F32 {
+// together, and flashes cross the school. In a packed ball they jostle, and each flashes by itself.
+fn glint(fish: i32, at: Vec2, motion: Motion, packing: F32, light: Light) -> F32 {
   lean = motion.roll * 2.5 + motion.heading.cross(light.toward_sun) * 0.5
   shimmer = smoothstep(0.5, 0.9, noise(at * 0.13 + vec2(light.time * 0.5, 0)))
   twinkle = saturate(sin(light.time * (0.4 + luck(fish, 9)) + luck(fish, 10) * 99)).powi(400)
-  smoothstep(0.2, 1.4, max(lean, -0.6 * lean)) + shimmer * 0.35 + twinkle
+  together = smoothstep(0.2, 1.4, max(lean, -0.6 * lean)) + shimmer * 0.35
+  jostle = saturate(sin(light.time * (2 + luck(fish, 9) * 4) + luck(fish, 10) * 99)).powi(3)
+  mix(together, together * 0.4 + jostle * 0.9, packing) + twinkle
 }
 
 // The colors of the back and the flanks. Deep fish are in the others' shade, and one that's fleeing
 // or caught is all silver.
-fn colors(fish: i32, herring: Herring, motion: Motion, height: F32, light: Light) -> (Rgb, Rgb) {
+fn colors(
+  fish: i32,
+  herring: Herring,
+  motion: Motion,
+  height: F32,
+  packing: F32,
+  light: Light,
+) -> (Rgb, Rgb) {
   at = space.place_of(herring.spot)
   terror =
     smoothstep(0, 40, F32(herring.escape_left)) + min(motion.swallowed * 3, luck(fish, 12) * 0.6)
-  flash = min(glint(fish, at, motion, light) + terror, 1)
+  flash = min(glint(fish, at, motion, packing, light) + terror, 1)
   shine = (light.sky + light.sun * (0.45 + light.caustics(at) * 0.7))
     * (0.07 + height + terror * luck(fish, 12) * 0.13)
   back = rgb(0.01, 0.06, 0.16).mix(rgb(1, 1.2, 1.3), flash * flash)
