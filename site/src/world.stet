@@ -46,8 +46,8 @@ pub type World {
     if old @hunt.phase == :rising { identical(@hunt.mouth, old @hunt.mouth) }
   }
   // Each net begins with no fish counted as having crossed it.
-  claim if @hunt.phase == :cruising {
-    every one in @school.stock.fish.items() { not one.has_crossed }
+  claim every pub method {
+    if is_fresh_between_nets(old @hunt, old @school) { is_fresh_between_nets(@hunt, @school) }
   }
   // A net is the whale's own just when instinct is drawing it, and its lunge is that hunter's too.
   claim @instinct.is_drawing() == (@hunt.phase == :blowing and @is_on_its_own)
@@ -57,8 +57,38 @@ pub type World {
       @is_on_its_own == old @is_on_its_own
     }
   }
+  // In a trip the whale never hunts by itself, and has a net only in a hunt that it has used up.
+  claim if @trip is some(under_way) {
+    not @instinct.is_drawing() and match under_way.stage {
+      :gathering => @hunt.phase is :cruising | :giving_up
+      :open | :finished => @hunt.phase == :cruising
+      :hunting => @hunt.phase != :giving_up
+      :scored => @hunt.phase is :gulping | :giving_up | :cruising
+    }
+  }
+  // A catch only waits to be counted between its gulp and its scoring.
+  claim if @uncounted is not none {
+    @trip?.stage == :hunting and @hunt.phase is :gulping | :cruising
+  }
+  // A hunt only opens on a full sea.
+  claim every pub method {
+    if @trip?.stage == :open and old @trip?.stage != :open {
+      stock.count_in_sea(@school.stock.fish.items()) == @school.stock.fish.size
+    }
+  }
+  // Only a person's choice ends a trip. Till then it counts each breath that the whale takes.
+  claim every pub method except [choose] {
+    (@trip is none) == (old @trip is none)
+      and if old @trip is some(was) and @trip is some(now) {
+        takes_breath = old @hunt.phase == :cruising and @hunt.phase != :cruising
+        now.breaths == was.breaths + Int(takes_breath)
+          and (takes_breath or @hunt.air() <= old @hunt.air())
+      }
+  }
 
 pub fn World.new(camera: Camera2d) -> World {
+  claim is_fresh_between_nets(result.hunt, result.school) and result.trip is none
+
   World {
     camera,
     school: School(school.full_size, camera.size),
@@ -72,11 +102,20 @@ pub fn World.new(camera: Camera2d) -> World {
 
 spec fn World.herring(self) -> [Herring] { @school.stock.fish.items() }
 
+// Between nets, no fish is counted as having crossed one.
+spec fn is_fresh_between_nets(hunt: Hunt, school: School) -> Bool {
+  hunt.phase != :cruising or every one in school.stock.fish.items() { not one.has_crossed }
+}
+
 // Whether a person is holding the pointer down.
 spec fn World.is_pressed(self) -> Bool { @hunt.is_held and not @instinct.is_drawing() }
 
 spec fn World.has_net_or_may_begin(self) -> Bool {
   @hunt.phase == :blowing or (@hunt.phase == :cruising and (@trip is none or @trip?.stage == :open))
+}
+
+spec fn World.catches(self) -> [u32] {
+  if @trip is some(under_way) { under_way.catches } else { [] }
 }
 
 pub fn World.time(self) -> F32 { F32(@steps) * step_seconds }
@@ -91,6 +130,21 @@ pub fn World.may_choose(self) -> Bool {
 
 // Drops any trip that's under way, and makes the whale give up any net of its own.
 pub fn World.choose(edit self, mode: Mode) {
+  spec is_busy = old @hunt.phase is :rising | :gulping
+    or (old @hunt.phase == :blowing and not old @is_on_its_own)
+  claim @herring() == old @herring()
+  claim if is_busy {
+    identical(@trip, old @trip) and identical(@hunt, old @hunt)
+  } else if mode == :new_trip {
+    @trip?.stage == :gathering and @trip?.breaths == 0
+  } else {
+    @trip is none
+  }
+
+  // A button never draws or lunges.
+  claim @hunt.countdown() == old @hunt.countdown()
+  claim if @hunt.phase == :blowing { old @hunt.phase == :blowing }
+
   if not @may_choose() { return }
   if @instinct.is_drawing() { @hunt.obey(:cancel) }
   @instinct.defer_to(:cancel)
@@ -127,6 +181,14 @@ pub fn World.obey(edit self, gesture: Gesture) {
 
   // A hunt that a person begins is theirs.
   claim if old @hunt.phase == :cruising and @hunt.phase != :cruising { not @is_on_its_own }
+
+  // Only an interrupted net scores here, and it scores 0.
+  claim identical(@uncounted, old @uncounted)
+  claim if @trip is not none and old @hunt.phase != :giving_up and @hunt.phase == :giving_up {
+    gesture is :cancel and @catches() == old @catches() + [0]
+  } else {
+    @catches() == old @catches()
+  }
 
   if @instinct.is_drawing() {
     if gesture is not :press(_) { return }
@@ -224,6 +286,16 @@ pub fn World.step(edit self) -> Haul? {
     haul.has_left(@herring()) and haul.total() == stock.count_in_sea(old @herring())
   }
 
+  // A trip's catch is kept to be counted, and no hunt is lost by someone who isn't pressing.
+  claim @catches() == old @catches()
+  claim if result is some(haul) and @trip is not none {
+    identical(@uncounted, some(haul.caught))
+  } else {
+    identical(@uncounted, old @uncounted)
+  }
+
+  claim if not old @is_pressed() { @trip?.breaths == old @trip?.breaths }
+
   @steps += 1
   time = @time()
   @step_hunt()
@@ -247,9 +319,17 @@ pub fn World.step(edit self) -> Haul? {
 // Asks the GPU for what a trip has to know: its last catch, and whether its next hunt can open.
 // That may mean a wait, so call this once a frame has been drawn.
 pub fn World.take_stock(edit self) {
+  claim @herring() == old @herring() and identical(@hunt, old @hunt)
+  claim if old @uncounted is some(caught) {
+    @uncounted is none and @catches() == old @catches() + [caught.get()]
+  } else {
+    @catches() == old @catches()
+  }
+
   time = @time()
   if edit @trip is some(under_way) {
-    if @uncounted.take() is some(caught) { under_way.score(await caught.read()) }
+    if @uncounted is some(caught) { under_way.score(await caught.read()) }
+    @uncounted = none
     if not under_way.take_look() or @hunt.phase != :cruising { return }
     if await @school.stock.count_gone().read() > 0 { return }
     has_formed = await @school.has_formed(under_way.leg().shape, time, @camera.size)
