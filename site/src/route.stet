@@ -79,22 +79,31 @@ pub fn course(fish: i32, at: Vec2, plan: Plan, time: F32, view: Vec2) -> Vec2 {
   travel + homing + back.normalize_or_zero() * haste + eddies(at, time)
 }
 
-// A fish is `astray` until it's near its place in a shape, and then `outlying` if it's farther
-// from the middle than a resting school reaches.
-pub type Standing = astray | placed | outlying
+// A fish is `astray` until it's near its place in a shape. It may then be `crushed` in a ball, or
+// `outlying` beyond the reach of a resting school.
+pub type Standing = astray | crushed | outlying | placed
 
-// The small shoals are no part of a shape, so they're never astray.
-pub fn standing(fish: i32, at: Vec2, shape: Shape, time: F32, view: Vec2) -> Standing {
+// `density` is how many fish there are to a cell around it. The small shoals are no part of a
+// shape.
+pub fn standing(
+  fish: i32,
+  at: Vec2,
+  density: F32,
+  shape: Shape,
+  time: F32,
+  view: Vec2,
+) -> Standing {
   home = home_in(shape, fish, time, view)
   if luck(fish, 0) < share_in_shoals { return :placed }
   if (at - home.center).length() > home.radius * 1.2 + 7.5 { return :astray }
+  if density > 100 { return :crushed }
   if (at - space.middle).length() > 18 { :outlying } else { :placed }
 }
 
 // The cruising whale always keeps some fish astray, but it takes only a few to bridge two schools.
-// A scattered school has formed only once it has spread out.
-pub fn is_formed(shape: Shape, astray: u32, outlying: u32) -> Bool {
-  match shape {
+// A ball that's left from a net, or from the newcomers' rush, has to loosen first.
+pub fn is_formed(shape: Shape, astray: u32, crushed: u32, outlying: u32) -> Bool {
+  crushed <= 2000 and match shape {
     :split => astray <= 60
     :scattered => astray <= 900 and outlying >= 12_000
     :resting | :running | :strung_out | :aside => astray <= 900

@@ -138,12 +138,14 @@ fn inform(
 // Whether the fish of a full sea have swum into a shape. This waits for the GPU.
 pub fn School.has_formed(self, shape: Shape, time: F32, view: Vec2) -> Bool {
   standings = gpu.Buffer.filled_by(@stock.fish.size, k => {
-    route.standing(i32(k), space.place_of(@stock.fish.items()[k].spot), shape, time, view)
+    at = space.place_of(@stock.fish.items()[k].spot)
+    route.standing(i32(k), at, @crowd.patch(at).density, shape, time, view)
   })
 
   astray = standings.count(standing => standing == :astray)
+  crushed = standings.count(standing => standing == :crushed)
   outlying = standings.count(standing => standing == :outlying)
-  route.is_formed(shape, await astray.read(), await outlying.read())
+  route.is_formed(shape, await astray.read(), await crushed.read(), await outlying.read())
 }
 
 pub fn School.forget_crossings(edit self) { @stock.forget_crossings() }

@@ -15,7 +15,7 @@ pub const legs: [Leg] = [
 
 pub fn Leg.is_starred_by(self, caught: Int) -> Bool { caught >= @goal }
 
-// These are in steps. In a window that a shape can't form in, a hunt opens when patience runs out.
+// These are in steps. If a shape is slow to form, its hunt opens when patience runs out.
 // That's within fifteen seconds of the last release, since a lunge takes three.
 const steps_between_looks = 15
 const patience = 690

@@ -363,3 +363,31 @@ test "on a phone each shape is clear of the words, and a bare click on its thick
   expect world.hunt.phase == :cruising and world.trip?.breaths == 5
   expect stage(world) == :finished and world.trip?.total() == total
 }
+
+test "a trip that's begun on the whale's packed ball waits for it to loosen, so a click earns no star" {
+  set_time_limit(10m)
+  var world = World(space.camera(1.6))
+  for _ in 0..16 * 60 { _ = world.step() }
+  expect world.hunt.phase == :blowing and count_within(world, thickest(world), 6) > 12_000
+
+  world.choose(:new_trip)
+  _ = wait_for_hunt(edit world)
+  world.obey(:press(thickest(world)))
+  expect lunge(edit world).caught < 10_000
+}
+
+test "the school goes back to rest when a trip is left" {
+  set_time_limit(10m)
+  var world = World(space.camera(1.6))
+  world.choose(:new_trip)
+  for _ in 0..2 {
+    _ = wait_for_hunt(edit world)
+    world.obey(:press(space.middle))
+    world.obey(:cancel)
+  }
+
+  open_hunt(edit world, legs[2])
+  world.choose(:free_play)
+  for _ in 0..10 * 60 { _ = play_step(edit world) }
+  route.expect_shape(world.school, :resting, world.camera.size)
+}
