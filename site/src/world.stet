@@ -182,6 +182,11 @@ pub fn World.obey(edit self, gesture: Gesture) {
   // A hunt that a person begins is theirs.
   claim if old @hunt.phase == :cruising and @hunt.phase != :cruising { not @is_on_its_own }
 
+  // No hunt is used up without a press.
+  claim if gesture is not :press(_) and not old @is_pressed() {
+    @trip?.breaths == old @trip?.breaths
+  }
+
   // Only an interrupted net scores here, and it scores 0.
   claim identical(@uncounted, old @uncounted)
   claim if @trip is not none and old @hunt.phase != :giving_up and @hunt.phase == :giving_up {
@@ -299,6 +304,7 @@ pub fn World.step(edit self) -> Haul? {
   @steps += 1
   time = @time()
   @step_hunt()
+  prove @is_pressed() == old @is_pressed() and @catches() == old @catches()
   @whale.step(@hunt, @camera.size)
   for edit gull in @flock { gull.fly(@hunt, time) }
   splash.settle(edit @splashes)
@@ -309,6 +315,12 @@ pub fn World.step(edit self) -> Haul? {
 
   // The catch can be seen until the mouth has closed, so it isn't replaced till then.
   if @hunt.phase != :gulping { @school.welcome(route.entrance(time, @camera.size), plan) }
+  prove every k, before in old @herring() {
+    swum = before.after_swimming(@school.wishes.items()[k], @curtain.thickness.items())
+    after = @herring()[k]
+    before.is_caught or (after.spot == swum.spot and after.escape_left == swum.escape_left)
+  }
+
   if not @hunt.has_just_begun(:gulping) { return none }
   @splashes.push(Splash { at: @hunt.mouth, heading: @whale.heading })
   haul = @school.lunge(@hunt.mouth)
