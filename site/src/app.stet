@@ -18,7 +18,7 @@ claim never uses School.step except [World.step]
 claim never uses Stock.lunge except [World.step]
 
 // The only haul that's ever recorded is one that a step returned.
-claim before score.record(recorded, _) {
+claim before score.record(recorded, _, _) {
   any World.step returned some(haul) { identical(recorded, haul) }
 }
 
@@ -69,7 +69,10 @@ task play {
     }
 
     while unspent >= step_ms {
-      if world.step() is some(haul) { score.record(haul, not world.is_on_its_own) }
+      if world.step() is some(haul) {
+        score.record(haul, not world.is_on_its_own, world.trip?.leg())
+      }
+
       unspent -= step_ms
     }
 

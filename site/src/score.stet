@@ -8,7 +8,7 @@ import ./rules/breath
 import ./rules/stock { Haul }
 import ./school
 import ./space
-import ./trip { Trip }
+import ./trip { Leg, Trip }
 import ./world { World }
 
 pub var phase = Phase.cruising
@@ -75,10 +75,10 @@ action show_counts(swimming: gpu.Value<u32>, within: gpu.Value<u32>, fleeing: gp
 }
 
 // What the whale catches on its own isn't anyone's best, and makes no report.
-pub action record(haul: Haul, is_by_person: Bool) {
+pub action record(haul: Haul, is_by_person: Bool, leg: Leg?) {
   queue if running
 
-  counted = await Report.of(haul)
+  counted = await Report.of(haul, leg)
   (@last_catch, @is_whales_catch) = (counted.caught, not is_by_person)
   if not is_by_person { return }
   @last_report = counted

@@ -3,7 +3,7 @@ import ./hunt { Phase }
 import ./route { Plan, Shape }
 
 // One of the five hunts.
-pub data Leg { shape: Shape, name: Str, goal: Int }
+pub data Leg { shape: Shape, name: Text, goal: Int }
 
 pub const legs: [Leg] = [
   Leg { shape: :resting, name: "Resting", goal: 16_000 },
