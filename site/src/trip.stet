@@ -1,6 +1,7 @@
 // A feeding trip is five hunts, each of one breath. This keeps its place and its score.
 import ./hunt { Phase }
 import ./route { Plan, Shape }
+import ./school
 
 // One of the five hunts.
 pub data Leg { shape: Shape, name: Text, goal: Int }
@@ -47,6 +48,28 @@ pub fn Trip.new() -> Trip {
   claim result.stage == :gathering and result.breaths == 0 and result.catches.is_empty()
 
   Trip {}
+}
+
+// The catches that this trip would come back with. Beginning a net uses up its hunt, so one that's
+// cut short scores 0, and the whale gets no second breath for it.
+pub fn Trip.catches_to_keep(self) -> List<u32> {
+  claim result == if @stage == :hunting { @catches + [0] } else { @catches }
+
+  var kept = copy @catches
+  if @stage == :hunting { kept.push(0) }
+  kept
+}
+
+// Takes a trip up after these catches. Returns none if no trip could have had them.
+pub fn Trip.resume(catches: [u32]) -> Trip? {
+  claim (result is none) == (catches.size > 5 or any caught in catches { caught > 30_000 })
+  claim if result is some(back) {
+    back.catches == catches and back.stage == if catches.size == 5 { :finished } else { :gathering }
+  }
+
+  if catches.size > legs.size or catches.any(caught => caught > school.full_size) { return none }
+  stage: Stage = if catches.size == legs.size { :finished } else { :gathering }
+  Trip { stage, breaths: catches.size, catches }
 }
 
 // The hunt that's coming, under way or just over, from 1 to 5.

@@ -54,3 +54,34 @@ test "each gathering is looked at four times a second, and is overdue within twe
     play(edit trip, 5)
   }
 }
+
+// The hunt, the stage and the catches that a trip would come back with.
+fn come_back(trip: Trip) -> (Int, Stage, List<u32>) {
+  back = Trip.resume(trip.catches_to_keep()) else panic("the trip didn't come back")
+  (back.number(), back.stage, back.catches)
+}
+
+test "a trip comes back at its hunt, or at the next once a net has begun" {
+  var trip = Trip()
+  play(edit trip, 30_000)
+  expect come_back(trip) == (2, :gathering, [30_000])
+  trip.open()
+  expect come_back(trip) == (2, :gathering, [30_000])
+  trip.follow(:blowing)
+  expect come_back(trip) == (3, :gathering, [30_000, 0])
+  trip.score(7)
+  expect come_back(trip) == (3, :gathering, [30_000, 7])
+}
+
+test "a trip comes back finished once its fifth net has begun" {
+  var trip = Trip.resume([1, 2, 3, 4]) else panic("the trip didn't come back")
+  trip.open()
+  trip.follow(:blowing)
+  expect come_back(trip) == (5, :finished, [1, 2, 3, 4, 0])
+  trip.score(5)
+  expect come_back(trip) == (5, :finished, [1, 2, 3, 4, 5])
+}
+
+test "six catches, or one of more than the sea holds, are no trip" {
+  expect Trip.resume([1, 2, 3, 4, 5, 6]) is none and Trip.resume([1, 30_001]) is none
+}

@@ -86,8 +86,10 @@ pub type World {
       }
   }
 
-pub fn World.new(camera: Camera2d) -> World {
-  claim is_fresh_between_nets(result.hunt, result.school) and result.trip is none
+// A fresh sea, in free play or with a trip that has come back.
+pub fn World.new(camera: Camera2d, resumed: Trip? = none) -> World {
+  proved require resumed?.stage is none | some(:gathering | :finished)
+  claim is_fresh_between_nets(result.hunt, result.school) and identical(result.trip, resumed)
 
   World {
     camera,
@@ -95,6 +97,7 @@ pub fn World.new(camera: Camera2d) -> World {
     hunt: Hunt(),
     whale: Whale(camera.size),
     flock: gulls.flock(camera.size),
+    trip: resumed,
     instinct: Instinct(),
     curtain: Curtain(),
   }

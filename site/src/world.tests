@@ -391,3 +391,15 @@ test "the school goes back to rest when a trip is left" {
   for _ in 0..10 * 60 { _ = play_step(edit world) }
   route.expect_shape(world.school, :resting, world.camera.size)
 }
+
+test "a trip that comes back to a fresh sea opens its hunt in time and in shape" {
+  set_time_limit(10m)
+  (played, aspect) = (each(1..5), each(1.6, 390.0 / 844.0))
+  catches = List.filled(played, u32(17_000))
+  var world = World(space.camera(F32(aspect)), trip.Trip.resume(catches))
+  open_hunt(edit world, legs[played])
+
+  hunt_for(edit world, 10_000)
+  expect stage(world) == :open and world.hunt.phase == :cruising
+  expect world.trip?.number() == played + 1 and world.trip?.catches == catches
+}
