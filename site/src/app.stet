@@ -4,9 +4,10 @@ import gpu
 import graphics
 import shading { Camera2d }
 import ./input
+import ./logbook
 import ./look/scene
 import ./overlay { Overlay }
-import ./rules/stock { Stock }
+import ./rules/stock { Haul, Stock }
 import ./school { School }
 import ./score
 import ./space
@@ -29,12 +30,14 @@ var has_gpu: Bool? = none
 
 // A browser may take its GPU away, as after a long sleep, and then have none for a while.
 task find_gpu {
+  _ = logbook.catch_up()
+  score.wait_for_world(logbook.kept_trip())
   loop {
     @has_gpu = await gpu.start()
     if @has_gpu == true {
       await gpu.lost()
       @has_gpu = none
-      score.lose_world()
+      score.wait_for_world(logbook.kept_trip())
     }
 
     await sleep(2s)
@@ -51,7 +54,7 @@ task play {
   run while @has_gpu == true and @screen is some(canvas)
 
   wants_stillness = window.match_media("(prefers-reduced-motion: reduce)")
-  var world = World(fit(canvas))
+  var world = World(fit(canvas), logbook.kept_trip())
   input.start_afresh()
   var last_frame = await Window.next_frame(), unspent = step_ms / 4.0
   loop {
@@ -68,17 +71,21 @@ task play {
       }
     }
 
+    var gulp: Haul? = none
     while unspent >= step_ms {
-      if world.step() is some(haul) {
-        score.record(haul, not world.is_on_its_own, world.trip?.leg())
-      }
-
+      if world.step() is some(haul) { gulp = haul }
       unspent -= step_ms
     }
 
     scene.draw(world, canvas, not wants_stillness.matches)
     await world.take_stock()
+
+    // The trip is saved before any more of it is shown. One that has just been left isn't.
+    if not input.is_choosing() { logbook.follow(world.trip) }
     score.follow(world)
+    if gulp is some(haul) {
+      score.record(haul, not world.is_on_its_own, world.trip?.leg())
+    }
   }
 }
 

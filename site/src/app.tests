@@ -345,7 +345,7 @@ test "a new sea takes the pointer as it is, whatever it did in the old one or si
   }
 }
 
-test "leaving a trip, a reload and a lost GPU each go back to free play, and keep a best catch" {
+test "leaving a trip goes back to free play, and keeps a best catch" {
   set_time_limit(40m)
   tab = open_sea()
   tab.store(:local, "best catch", "12000")
@@ -369,19 +369,10 @@ test "leaving a trip, a reload and a lost GPU each go back to free play, and kee
   skip_ahead(tab, 200ms)
   expect progress(tab).is_empty() and advice(tab) == invitation and report_counts(tab)[0] == caught
 
-  for is_reloaded in [false, true] {
-    tab.click("Start a trip")
-    skip_ahead(tab, 400ms)
-    expect progress(tab) == ["Hunt 1 of 5: Resting", "16,000", "0", "0"]
-    expect report_counts(tab).is_empty()
-
-    if is_reloaded { tab.reload() } else { tab.lose_gpu(missing_for: 1s) }
-    skip_ahead(tab, 100ms)
-    expect progress(tab).is_empty()
-    expect becomes_true(3s, () => tab.is_enabled("Start a trip"))
-    expect progress(tab).is_empty() and advice(tab) == invitation and figures(tab)[2] == caught
-    expect best_trip(tab) == 0
-  }
+  tab.click("Start a trip")
+  skip_ahead(tab, 400ms)
+  expect progress(tab) == ["Hunt 1 of 5: Resting", "16,000", "0", "0"]
+  expect report_counts(tab).is_empty() and figures(tab)[2] == caught and best_trip(tab) == 0
 }
 
 const hunts = [
@@ -490,4 +481,208 @@ test "an interrupted touch scores 0 with no report, and a lower total leaves the
   expect advice(tab) == invitation
     and tab.is_enabled("Start a trip")
     and tab.count(css("table")) == 0
+}
+
+// ## Coming back
+
+// Opens the page in a browser that has this saved as its trip.
+fn open_saved(saved: Str) -> BrowserTab {
+  tab = open_undrawn()
+  tab.store(:unsent, "trip", saved)
+  reload(tab)
+  tab
+}
+
+fn open_undrawn() -> BrowserTab {
+  tab = open_blank_tab()
+  tab.add_gpu()
+  tab.resize(960, 600)
+  tab.set_frame_rate(15)
+  tab.visit("/")
+  skip_ahead(tab, 200ms)
+  tab
+}
+
+fn reload(tab: BrowserTab) {
+  tab.reload()
+  skip_ahead(tab, 200ms)
+}
+
+// Waits until the new sea has had a few frames.
+fn lose_gpu(tab: BrowserTab) {
+  tab.lose_gpu(missing_for: 1s)
+  skip_ahead(tab, 2300ms)
+}
+
+fn is_free_play(tab: BrowserTab) -> Bool {
+  tab.count(css(".trip, table")) == 0
+    and tab.is_enabled("Start a trip")
+    and advice(tab) == invitation
+}
+
+const first_hunt: List<Text> = ["Hunt 1 of 5: Resting", "16,000", "0", "0"]
+
+test "a trip comes back after a reload, a lost GPU or a closed page, until it's left" {
+  set_time_limit(40m)
+  var tab = open_undrawn()
+  tab.click("Start a trip")
+  wait_for_hunt(tab)
+  draw_spiral(tab, 3.0, 1.0, 20.0, 9.0, turns: 3.0)
+  tab.pointer_up()
+  expect becomes_true(4s, () => advice(tab) == gathering)
+  caught = report_counts(tab)[0]
+  expect caught > 16_000
+
+  for way in ["reload", "lose the GPU", "close"] {
+    match way {
+      "reload" => reload(tab)
+      "lose the GPU" => lose_gpu(tab)
+      else => {
+        tab.close()
+        tab = open_undrawn()
+      }
+    }
+
+    expect progress(tab) == ["Hunt 2 of 5: Running", "15,000", caught.with_commas(), "1"]
+    wait_for_hunt(tab)
+    expect air(tab) == 420 and best_trip(tab) == 0
+  }
+
+  // The page has no frame between the click and the reload.
+  tab.click("Leave trip")
+  reload(tab)
+  expect is_free_play(tab) and figures(tab)[2] == caught
+  tab.click("Start a trip")
+  skip_ahead(tab, 200ms)
+  expect progress(tab) == first_hunt
+}
+
+test "a trip that came back is finished like any other, and then comes back as its table" {
+  set_time_limit(40m)
+  tab = open_undrawn()
+  tab.click("Start a trip")
+  wait_for_hunt(tab)
+  reload(tab)
+  expect progress(tab) == first_hunt
+  wait_for_hunt(tab)
+  click_at(tab, 0.0, 0.0)
+  wait_for_hunt(tab)
+  var catches: List<Int> = [report_counts(tab)[0], 0]
+  tab.finger_down(css("canvas"), 480.0, 300.0)
+  skip_ahead(tab, 100ms)
+  tab.cancel_touch()
+  wait_for_hunt(tab)
+
+  tab.reload()
+  reload(tab)
+  expect progress(tab) == ["Hunt 3 of 5: Split", "11,000", catches[0].with_commas(), "0"]
+  for k, x in [25.0, 0.0, 0.0] {
+    wait_for_hunt(tab)
+    if k == 0 {
+      look(tab)
+      expect [-25.0, 25.0].all(side => percent_near(tab, side, 0.0, 6.0, is_silver) > 10)
+      expect percent_near(tab, 0.0, 0.0, 4.0, is_silver) < 3
+    }
+
+    click_at(tab, x, 0.0)
+    skip_ahead(tab, 1200ms)
+    catches.push(report_counts(tab)[0])
+  }
+
+  skip_ahead(tab, 2s)
+  expect catches.count(caught => caught > 500) == 4
+  expect tab.texts(css("tbody tr")) == starless_rows(catches) and best_trip(tab) == catches.sum()
+
+  reload(tab)
+  click_at(tab, 20.0, 0.0)
+  skip_ahead(tab, 1200ms)
+  expect tab.texts(css("tbody tr")) == starless_rows(catches) and figures(tab)[..2] == [30_000, 0]
+
+  tab.click("Another trip")
+  reload(tab)
+  expect progress(tab) == first_hunt and best_trip(tab) == catches.sum()
+}
+
+test "a net that's cut short scores 0, so a trip has no sixth breath" {
+  set_time_limit(40m)
+  tab = open_saved("[17000,2,3]")
+  wait_for_hunt(tab)
+  click_at(tab, 0.0, 0.0)
+  skip_ahead(tab, 300ms)
+  expect advice(tab) == "The whale is rising…"
+  lose_gpu(tab)
+  expect progress(tab) == ["Hunt 5 of 5: Strung out", "13,000", "17,005", "1"]
+
+  wait_for_hunt(tab)
+  tab.finger_down(css("canvas"), 480.0, 300.0)
+  skip_ahead(tab, 100ms)
+  reload(tab)
+  expect tab.texts(css("tbody tr"))[1..] == starless_rows([17_000, 2, 3, 0, 0])[1..]
+  expect best_trip(tab) == 17_005 and figures(tab)[2] == 17_000
+}
+
+test "a fifth catch that has only just been shown comes back, and counts for both bests" {
+  set_time_limit(40m)
+  tab = open_saved("[1,2,3,4]")
+  wait_for_hunt(tab)
+  click_at(tab, 0.0, 0.0)
+  while progress(tab)[2] == "10" and figures(tab)[1] == 0 { wait(20ms) }
+  caught = max(number(progress(tab)[2]) - 10, figures(tab)[1])
+  expect caught > 500 and best_trip(tab) == 0
+
+  tab.reload()
+  expect tab.texts(css("tbody tr")) == starless_rows([1, 2, 3, 4, caught])
+  expect best_trip(tab) == caught + 10 and figures(tab)[2] == caught
+}
+
+test "a trip that's left stays left, even if the GPU goes before the next frame" {
+  set_time_limit(40m)
+  (saved, button) = each(("[5]", "Leave trip"), ("[1,2,3,4,5]", "Free play"))
+  tab = open_saved(saved)
+  tab.click(button)
+  lose_gpu(tab)
+  expect is_free_play(tab)
+  reload(tab)
+  expect is_free_play(tab)
+}
+
+test "a saved trip that makes no sense leaves the page in free play, with both bests" {
+  set_time_limit(40m)
+  tab = open_undrawn()
+  tab.store(:local, "best catch", "12000")
+  tab.store(:local, "best trip", "60000")
+  saves: List<Str?> = [none, "[17000,", "", "[1,2,3,4,5,6]", "[30001]", "[-1]", "[0.5]", "7"]
+  for saved in saves {
+    tab.store(:unsent, "trip", saved)
+    reload(tab)
+    expect is_free_play(tab) and figures(tab)[2] == 12_000 and best_trip(tab) == 60_000
+  }
+}
+
+test "a browser that can't save still plays, and brings back no older trip" {
+  set_time_limit(40m)
+  tab = open_saved("[17000,2]")
+  tab.set_storage_full(true)
+  wait_for_hunt(tab)
+  draw_spiral(tab, 25.0, 0.0, 16.0, 7.5, turns: 3.3)
+  tab.pointer_up()
+  expect becomes_true(4s, () => advice(tab) == gathering)
+
+  // This earns Split's star, though the trip has moved on to a goal that it wouldn't meet.
+  caught = report_counts(tab)[0]
+  expect 11_000 <= caught < 14_000 and tab.texts(css(".report p")) == ["A fine net."]
+
+  lose_gpu(tab)
+  expect progress(tab) == ["Hunt 4 of 5: Scattered", "14,000", (17_002 + caught).with_commas(), "2"]
+  reload(tab)
+  expect is_free_play(tab)
+}
+
+test "a trip that's left while the browser can't save doesn't come back" {
+  set_time_limit(40m)
+  tab = open_saved("[5]")
+  tab.set_storage_full(true)
+  tab.click("Leave trip")
+  reload(tab)
+  expect is_free_play(tab)
 }

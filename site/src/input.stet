@@ -2,7 +2,9 @@
 // quick tap is missed.
 import shading { Vec2, clamp, vec2 }
 import ./hunt { Gesture }
+import ./logbook
 import ./space
+import ./trip { Trip }
 import ./world { Mode }
 
 pub type Order = gesture(Gesture) | choice(Mode)
@@ -24,7 +26,14 @@ pub fn take_order() -> Order? {
   if @orders.is_empty() { none } else { @orders.remove(0) }
 }
 
-pub fn choose(mode: Mode) { @orders.push(:choice(mode)) }
+// A choice is saved at once, since the page or its GPU may be gone before the next frame.
+pub fn choose(mode: Mode) {
+  logbook.save(if mode == :new_trip { Trip() } else { none })
+  @orders.push(:choice(mode))
+}
+
+// Whether there's a choice that the world has yet to hear of.
+pub fn is_choosing() -> Bool { @orders.any(order => order is :choice(_)) }
 
 pub fn press(event: PointerEvent) {
   if event.button != 0 or is_another(event) { return }

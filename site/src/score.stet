@@ -35,11 +35,8 @@ pub fn follow(world: World) {
   @phase = world.hunt.phase
   @is_on_its_own = world.is_on_its_own
   @air = if @phase == :cruising { breath.capacity } else { world.hunt.net.breath.air }
-  if world.trip is some(latest) and latest.stage == :finished and @finished_trip is none {
-    save_trip(latest)
-  }
-
-  (@may_choose, @current_trip) = (world.may_choose(), world.trip)
+  @may_choose = world.may_choose()
+  show_trip(world.trip)
 
   // A report lasts until the next net or trip begins.
   if @phase is :blowing | :rising | :giving_up or world.trip?.breaths == 0 { @last_report = none }
@@ -53,6 +50,21 @@ pub fn follow(world: World) {
   )
 }
 
+// A trip that has come back may have a catch or a total that the page had no time to count.
+fn show_trip(latest: Trip?) {
+  if latest is some(shown) {
+    if shown.catches != @current_trip?.catches and shown.catches.max() is some(most) {
+      save_catch(most)
+    }
+
+    if shown.stage == :finished and latest != @finished_trip { save_trip(shown) }
+  }
+
+  @current_trip = latest
+}
+
+fn save_catch(caught: Int) { @saved_best.change(it => it = max(it, caught)) }
+
 fn save_trip(finished: Trip) {
   proved require finished.stage == :finished
 
@@ -60,8 +72,11 @@ fn save_trip(finished: Trip) {
   @saved_best_trip.change(it => it = max(it, total))
 }
 
-// A trip goes down with its GPU, and no other can begin until there's a new one.
-pub fn lose_world() { (@may_choose, @current_trip) = (false, none) }
+// While there's no GPU, the page shows the trip that will come back, and no other can begin.
+pub fn wait_for_world(kept: Trip?) {
+  @may_choose = false
+  show_trip(kept)
+}
 
 action show_counts(swimming: gpu.Value<u32>, within: gpu.Value<u32>, fleeing: gpu.Value<u32>) {
   skip if running
@@ -82,5 +97,5 @@ pub action record(haul: Haul, is_by_person: Bool, leg: Leg?) {
   (@last_catch, @is_whales_catch) = (counted.caught, not is_by_person)
   if not is_by_person { return }
   @last_report = counted
-  @saved_best.change(it => it = max(it, counted.caught))
+  save_catch(counted.caught)
 }

@@ -1,0 +1,45 @@
+// Keeps the trip in the browser, so that it can come back. All that's saved is a list of its
+// catches, or null in free play.
+import json
+import page
+import ./trip { Trip }
+
+const key = "trip"
+
+// This area outlasts a browser that's killed, as a phone's often is.
+const area = page.StorageArea.unsent
+
+// What the trip would come back with. It's right even if the browser couldn't save it.
+var catches: List<u32>? = none
+
+// What the browser held when this page last read or wrote it.
+var seen: Text? = none
+
+pub fn kept_trip() -> Trip? { Trip.resume(try @catches) }
+
+// Takes in anything that this page didn't save itself, and says whether there was any.
+pub fn catch_up() -> Bool {
+  text = Storage.get(area, key)
+  if text == @seen { return false }
+  (@catches, @seen) = (from_text(text)?.catches, text)
+  true
+}
+
+// Saves a trip if it has got any further. So a page that's idle never writes over another's trip.
+pub fn follow(latest: Trip?) {
+  if latest?.catches_to_keep() != @catches { save(latest) }
+}
+
+pub fn save(latest: Trip?) {
+  @catches = latest?.catches_to_keep()
+
+  // An older save would bring back a trip that was left, or one that's short of a catch.
+  if not Storage.set(area, key, to_text(latest)) { _ = Storage.set(area, key, none) }
+  @seen = Storage.get(area, key)
+}
+
+fn to_text(latest: Trip?) -> Text {
+  if latest is some(under_way) { json.encode(under_way.catches_to_keep()) } else { "null" }
+}
+
+fn from_text(text: Str?) -> Trip? { Trip.resume(try json.try_decode<List<u32>>(try text)) }
