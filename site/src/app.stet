@@ -50,12 +50,17 @@ fn fit(canvas: HTMLCanvasElement) -> Camera2d {
   space.camera(F32(max(canvas.width, 1)) / F32(max(canvas.height, 1)))
 }
 
+// A fresh sea, with any trip that has been kept.
+fn start_world(canvas: HTMLCanvasElement) -> World {
+  input.start_afresh()
+  World(fit(canvas), logbook.kept_trip())
+}
+
 task play {
   run while @has_gpu == true and @screen is some(canvas)
 
   wants_stillness = window.match_media("(prefers-reduced-motion: reduce)")
-  var world = World(fit(canvas), logbook.kept_trip())
-  input.start_afresh()
+  var world = start_world(canvas)
   var last_frame = await Window.next_frame(), unspent = step_ms / 4.0
   loop {
     now = await Window.next_frame()
@@ -79,6 +84,13 @@ task play {
 
     scene.draw(world, canvas, not wants_stillness.matches)
     await world.take_stock()
+
+    // If another tab has played or left the trip, this one's is out of date. It looks on every
+    // frame, since a tab that was frozen isn't told.
+    if logbook.catch_up() {
+      world = start_world(canvas)
+      continue
+    }
 
     // The trip is saved before any more of it is shown. One that has just been left isn't.
     if not input.is_choosing() { logbook.follow(world.trip) }

@@ -686,3 +686,43 @@ test "a trip that's left while the browser can't save doesn't come back" {
   reload(tab)
   expect is_free_play(tab)
 }
+
+test "a tab that has fallen behind neither undoes another's catch nor brings back a trip that it left" {
+  set_time_limit(40m)
+  behind = open_saved("[17000,0]")
+  behind.hide()
+  ahead = open_undrawn()
+  wait_for_hunt(ahead)
+  click_at(ahead, 25.0, 0.0)
+  skip_ahead(ahead, 1200ms)
+  total = (17_000 + report_counts(ahead)[0]).with_commas()
+
+  // Now both are running.
+  behind.show()
+  skip_ahead(behind, 2s)
+  for tab in [ahead, behind] {
+    expect progress(tab) == ["Hunt 4 of 5: Scattered", "14,000", total, "1"]
+  }
+
+  expect report_counts(ahead)[0] > 0
+
+  behind.hide()
+  ahead.click("Leave trip")
+  behind.show()
+  skip_ahead(behind, 300ms)
+  expect is_free_play(ahead) and is_free_play(behind)
+  reload(ahead)
+  expect is_free_play(ahead)
+}
+
+test "a lunge doesn't bring back a trip that was left while its tab was frozen" {
+  set_time_limit(40m)
+  tab = open_saved("[]")
+  expect becomes_true(1s, () => advice(tab) == invitation) and progress(tab) == first_hunt
+  click_at(tab, 0.0, 0.0)
+  skip_ahead(tab, 300ms)
+  expect advice(tab) == "The whale is rising…"
+  tab.store(:unsent, "trip", "null", is_heard: false)
+  skip_ahead(tab, 1s)
+  expect is_free_play(tab) and tab.stored(:unsent, "trip") == "null"
+}
