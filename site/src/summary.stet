@@ -1,39 +1,32 @@
 // What a finished trip came to, and the choice of what to do next.
-import fields
-import extra/data_table
 import ./input
 import ./trip { Trip, legs }
 
-data Line { hunt: Text, goal: Int, caught: Int, star: Bool }
-Line is fields.Fields
-
-fn lines(finished: Trip) -> List<Line> {
-  List.filled_by(finished.catches.size, k => {
-    (leg, caught) = (legs[k], finished.catches[k])
-    Line { hunt: "{k + 1}. {leg.name}", goal: leg.goal, caught, star: leg.is_starred_by(caught) }
-  })
-}
-
 pub view Summary(finished: Trip) {
-  live columns = [
-    data_table.column("hunt", "Hunt", sortable: false),
-    data_table.column("goal", "Goal", sortable: false),
-    data_table.column("caught", "Catch", sortable: false),
-    data_table.column("star", "Star", sortable: false),
-  ]
-  live table = data_table.table(lines(finished), line => line.hunt, @columns)
-
   <section class="summary" aria-label="The trip is over">
-    <data_table.Table table={@table} label="Catches" cards={false} class="catches">
-      view cell(line, field) {
-        match field {
-          "hunt" => "{line.hunt}"
-          "goal" => "{line.goal.with_commas()}"
-          "caught" => "{line.caught.with_commas()}"
-          else => if line.star { <span role="img" aria-label="Star">"★"</span> }
+    <table class="catches" aria-label="Catches">
+      <thead>
+        <tr>
+          <th scope="col">"Hunt"</th>
+          <th scope="col" class="number">"Goal"</th>
+          <th scope="col" class="number">"Catch"</th>
+          <th scope="col">"Star"</th>
+        </tr>
+      </thead>
+      <tbody>
+        for k, caught in finished.catches key k {
+          leg = legs[k]
+          <tr>
+            <td>"{k + 1}. {leg.name}"</td>
+            <td class="number">{leg.goal.with_commas()}</td>
+            <td class="number">{Int(caught).with_commas()}</td>
+            <td>
+              if leg.is_starred_by(caught) { <span role="img" aria-label="Star">"★"</span> }
+            </td>
+          </tr>
         }
-      }
-    </data_table.Table>
+      </tbody>
+    </table>
     <h2>
       "Total {finished.total().with_commas()}, with {finished.stars().with_noun("star", "stars")}"
     </h2>
