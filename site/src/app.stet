@@ -23,6 +23,10 @@ claim before score.record(recorded, _, _) {
   any World.step returned some(haul) { identical(recorded, haul) }
 }
 
+// Only a person's choice saves a trip without the checks in `save_and_show`.
+claim never uses logbook.save except [save_and_show, input.choose]
+claim never uses score.follow except [save_and_show]
+
 const step_ms = F64(space.step_seconds) * 1000.0
 
 var screen: HTMLCanvasElement? = none
@@ -56,6 +60,36 @@ fn start_world(canvas: HTMLCanvasElement) -> World {
   World(fit(canvas), logbook.kept_trip())
 }
 
+// Takes the steps that are due. They're too few for the whale to gulp twice.
+fn take_steps(edit world: World, edit unspent: F64) -> Haul? {
+  claim if result is some(gulp) {
+    any World.step returned some(haul) { identical(gulp, haul) }
+  }
+
+  var gulp: Haul? = none
+  while unspent >= step_ms {
+    invariant if gulp is some(kept) {
+      any World.step returned some(haul) { identical(kept, haul) }
+    }
+
+    if world.step() is some(haul) { gulp = haul }
+    unspent -= step_ms
+  }
+
+  gulp
+}
+
+// Returns false if another tab has played or left the trip, so that this world is out of date.
+// That's asked on every frame, since a tab that was frozen isn't told.
+fn save_and_show(world: World) -> Bool {
+  if logbook.catch_up() { return false }
+
+  // A trip that a person has just chosen to end mustn't be saved again.
+  if not input.is_choosing() { logbook.follow(world.trip) }
+  score.follow(world)
+  true
+}
+
 task play {
   run while @has_gpu == true and @screen is some(canvas)
 
@@ -76,25 +110,15 @@ task play {
       }
     }
 
-    var gulp: Haul? = none
-    while unspent >= step_ms {
-      if world.step() is some(haul) { gulp = haul }
-      unspent -= step_ms
-    }
-
+    gulp = take_steps(edit world, edit unspent)
     scene.draw(world, canvas, not wants_stillness.matches)
     await world.take_stock()
-
-    // If another tab has played or left the trip, this one's is out of date. It looks on every
-    // frame, since a tab that was frozen isn't told.
-    if logbook.catch_up() {
+    if not save_and_show(world) {
       world = start_world(canvas)
       continue
     }
 
-    // The trip is saved before any more of it is shown. One that has just been left isn't.
-    if not input.is_choosing() { logbook.follow(world.trip) }
-    score.follow(world)
+    // The report waits until now, so that it never shows a catch that the trip has yet to save.
     if gulp is some(haul) {
       score.record(haul, not world.is_on_its_own, world.trip?.leg())
     }

@@ -31,6 +31,10 @@ pub fn follow(latest: Trip?) {
 }
 
 pub fn save(latest: Trip?) {
+  // The last thing that's asked of the browser is to forget, unless it has taken this very trip.
+  claim before Storage.set(_, _, text) { text is none or text == to_text(latest) }
+  claim last Storage.set(_, _, text) returned is_saved and (is_saved or text is none)
+
   @catches = latest?.catches_to_keep()
 
   // An older save would bring back a trip that was left, or one that's short of a catch.
@@ -43,3 +47,18 @@ fn to_text(latest: Trip?) -> Text {
 }
 
 fn from_text(text: Str?) -> Trip? { Trip.resume(try json.try_decode<List<u32>>(try text)) }
+
+// Whenever a trip is saved, it reads back with every catch that it had, the same total, and no
+// breath given back.
+pub proof fn trip_reads_back(was: Trip) {
+  claim from_text(to_text(was)) is some(back)
+    and back.catches.size >= was.catches.size
+    and back.catches[..was.catches.size] == was.catches
+    and back.total() == was.total()
+    and back.breaths == was.breaths
+    and (back.stage == :finished) == (was.breaths == 5)
+}
+
+pub proof fn free_play_reads_back() {
+  claim from_text(to_text(none)) is none and from_text(none) is none
+}

@@ -39,6 +39,8 @@ pub type Trip {
     :scored => 1 <= @catches.size <= 5
     :finished => @breaths == 5
   }
+  // No catch is more than the sea holds, so any trip can come back.
+  claim every caught in @catches { caught <= 30_000 }
   // A catch stands once it's been scored.
   claim every method {
     @catches.size >= old @catches.size and @catches[..old @catches.size] == old @catches
@@ -122,6 +124,7 @@ pub fn Trip.open(edit self) {
 
 pub fn Trip.score(edit self, caught: u32) {
   proved require @stage == :hunting
+  require caught <= 30_000
 
   @catches.push(caught)
   @stage = :scored
