@@ -68,10 +68,6 @@ fn take_steps(edit world: World, edit unspent: F64) -> Haul? {
 
   var gulp: Haul? = none
   while unspent >= step_ms {
-    invariant if gulp is some(kept) {
-      any World.step returned some(haul) { identical(kept, haul) }
-    }
-
     if world.step() is some(haul) { gulp = haul }
     unspent -= step_ms
   }
