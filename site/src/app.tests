@@ -631,6 +631,8 @@ test "a fifth catch that has only just been shown comes back, and counts for bot
   expect caught > 500 and best_trip(tab) == 0
 
   tab.reload()
+  expect tab.name_of(css("table")) == "Catches"
+  expect tab.texts(css("th")) == ["Hunt", "Goal", "Catch", "Star"]
   expect tab.texts(css("tbody tr")) == starless_rows([1, 2, 3, 4, caught])
   expect best_trip(tab) == caught + 10 and figures(tab)[2] == caught
 }
