@@ -33,3 +33,28 @@ README.md allows each of these, but they could hurt a player.
 - **Should one press use up two hunts?** Lose the GPU during a net and keep holding. That hunt scores 0, and the same press begins the next hunt's net as soon as it opens.
 - **Should the player be told when the trip can't be saved?** With storage full, a reload loses the whole trip, even the catches that were saved before. The page only warns when a best can't be saved, and at 390 by 844 that notice covers "Another trip" and "Free play" until it's dismissed.
 - **Should "within fifteen seconds" hold on a slow page?** Under about 14 frames a second, the whole game slows down. At 5, Scattered opened 15 seconds after the last lunge was over, which is over 20 after the release. At 10 it took 9.
+
+## 2027-01-08, at 2503424
+The code is the same as in the review above, so its bugs and questions stand, and the numbers here go on from them.
+
+**Tried in test tabs:** double clicks on each button, a held Enter, and the layout at five more sizes. **Tried on the built page, in Chromium in real time:** double clicks, Back and Forward in mid-stroke, two mouse buttons, a release outside the window, storage that's blocked altogether, windows from 1 by 1 to 10,000 by 200, and four minutes of memory use. **Tried on the world alone:** whole trips in square, tablet and very wide windows, a minute's wait in each hunt, turning the window in an open hunt, a sea that's 8 or 72 hours old, loose rings among newcomers, and the ring's place for ovals and for outward, shaky and reversed strokes.
+
+No proved rule broke. Every report added up, every hunt opened within fifteen seconds, nothing panicked, and memory stayed level.
+
+### Bugs, worst first
+6. **A double click on "Another trip" can use up hunt 1 for a catch of 0.**
+   - Input: at 960 by 600 and 60 frames a second, finish a trip and reload. Click "Another trip", and click again 0.2 seconds after letting go, without moving.
+   - Right: hunt 1 is waiting, with its breath. Both clicks were meant for the button, and README.md says that the buttons never draw or lunge.
+   - Seen: the whale lunges where the button was, the report has 0 caught and 30,000 missed, and the trip is saved with 0 for hunt 1. So it is with gaps of 0.25 and 0.4 seconds, but not 0.15. With no reload and a gap of 0.25, it happened at a table that had stood for 12 seconds, but not for 4. That was all in test tabs: at the built page's 9 frames a second, the hunt hadn't opened by the second click. A double click on "Free play" lunges in both.
+7. **After Back and Forward, a net goes on being drawn with nothing held down.**
+   - Input: on the built page, press on the sea in hunt 1, and go Back while still holding. Let go on the other page, go Forward, and move the mouse. The browser has to keep the page in memory, as Chromium did.
+   - Right: the net is over and scores 0, and the trip is at hunt 2, as README.md says of a net that's cut short. Bubbles are only blown while the pointer is down.
+   - Seen: the page still says "Close in gently.", and just moving the mouse blew 84 bubbles. "Leave trip" is disabled until the next click on the sea, which lunges and scores that net (2,461). After a touch, the net was still open 30 seconds later.
+8. **A double click on "Start a trip" starts no trip.**
+   - Input: in free play, click "Start a trip", and click again 0.1 to 0.3 seconds after letting go.
+   - Right: hunt 1. The player never chose "Leave trip".
+   - Seen: the trip begins and is left at once, so the page is in free play. That's so in a test tab and on the built page, though not with `tab.double_click`. In a test tab, a double click on "Leave trip" likewise ends in a new trip.
+
+### For the owner to decide
+- **Should the stroke that README.md gives for Running always earn its star?** It depends on when it's begun. Drawn as the tests draw it, 0, 2, 4 and 6 seconds after the hunt opened in a fresh sea, it caught 15,523, 16,597, 17,469 and 13,216, and the goal is 15,000. All four were told "Too tight: they burst through.", so a player who follows README.md is told that the net was wrong.
+- **Should letting go of the left button lunge while the right one is down?** It doesn't. The net stays open until both are up. A browser's context menu may take that last release, which I couldn't try, since this Chromium has no window.
