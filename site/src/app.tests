@@ -728,3 +728,66 @@ test "a lunge doesn't bring back a trip that was left while its tab was frozen" 
   skip_ahead(tab, 1s)
   expect is_free_play(tab) and tab.stored(:unsent, "trip") == "null"
 }
+
+// ## Double clicks
+
+type Hand = mouse | finger
+
+fn middle_of(tab: BrowserTab, target: Str) -> (F64, F64) {
+  box = tab.bounding_box(target)
+  (box.x + box.width / 2.0, box.y + box.height / 2.0)
+}
+
+// Presses on whatever is at this place in the window, be it a button or the sea.
+fn press_at(tab: BrowserTab, hand: Hand, place: (F64, F64), held_for: Duration = 0ms) {
+  main = tab.bounding_box(css("main"))
+  (x, y) = (place.0 - main.x, place.1 - main.y)
+  if hand == :mouse {
+    tab.point_at(css("main"), x, y)
+    tab.pointer_down()
+  } else {
+    tab.finger_down(css("main"), x, y)
+  }
+
+  skip_ahead(tab, held_for)
+  if hand == :mouse { tab.pointer_up() } else { tab.finger_up() }
+}
+
+// `tab.double_click` leaves the page no time to change between the two.
+fn choose_twice(tab: BrowserTab, hand: Hand, button: Str, gap: Duration, held_for: Duration = 0ms) {
+  place = middle_of(tab, button)
+  press_at(tab, hand, place)
+  skip_ahead(tab, gap)
+  press_at(tab, hand, place, held_for: held_for)
+}
+
+fn is_waiting_in_first_hunt(tab: BrowserTab) -> Bool {
+  progress(tab) == first_hunt
+    and advice(tab) == invitation
+    and air(tab) == 420
+    and report_counts(tab).is_empty()
+}
+
+test "a double click on Another trip leaves hunt 1 waiting, with its breath" {
+  set_time_limit(40m)
+  (gap, held_for) = each((200ms, 0ms), (400ms, 0ms), (400ms, 1s))
+  tab = open_saved("[1,2,3,4,5]")
+  tab.set_frame_rate(60)
+  choose_twice(tab, :mouse, "Another trip", gap, held_for: held_for)
+  skip_ahead(tab, 2s)
+  expect is_waiting_in_first_hunt(tab)
+  reload(tab)
+  expect progress(tab) == first_hunt
+}
+
+test "a click that begins 0.6 seconds after a button was chosen lunges and scores as usual" {
+  set_time_limit(40m)
+  tab = open_saved("[1,2,3,4,5]")
+  tab.set_frame_rate(60)
+  choose_twice(tab, :mouse, "Another trip", 400ms)
+  skip_ahead(tab, 200ms)
+  expect is_waiting_in_first_hunt(tab)
+  click_at(tab, 0.0, 0.0)
+  skip_ahead(tab, 1200ms)
+  expect report_counts(tab)[0] > 2000 and number(progress(tab)[2]) == report_counts(tab)[0]
+}
