@@ -1,4 +1,5 @@
 import math { tau }
+import random
 import test_tabs { BrowserTab, TestColor, css, becomes_true, open_blank_tab, open_tab, wait }
 
 with test_tabs
@@ -790,4 +791,64 @@ test "a click that begins 0.6 seconds after a button was chosen lunges and score
   click_at(tab, 0.0, 0.0)
   skip_ahead(tab, 1200ms)
   expect report_counts(tab)[0] > 2000 and number(progress(tab)[2]) == report_counts(tab)[0]
+}
+
+// Each button, with a saved trip that shows it.
+const buttons = [
+  ("Start a trip", "null"),
+  ("Leave trip", "[17000,2]"),
+  ("Another trip", "[1,2,3,4,5]"),
+  ("Free play", "[1,2,3,4,5]"),
+]
+
+// Shows this trip, as if another tab had saved it, once the last choice is long enough ago.
+fn go_to(tab: BrowserTab, saved: Str) {
+  tab.store(:unsent, "trip", saved)
+  skip_ahead(tab, 600ms)
+}
+
+test "whichever button was chosen, a press in the next half second does nothing, wherever it lands" {
+  set_time_limit(40m)
+  hand = each(Hand.all)
+  tab = open_undrawn()
+  tab.set_frame_rate(60)
+  var rng = random.new(u64(Int(hand)))
+  for (button, saved) in buttons {
+    for target in ["the same place", "the school", "the next button"] {
+      go_to(tab, saved)
+      first = middle_of(tab, button)
+      press_at(tab, hand, first)
+      gap = if target == "the same place" { 200 } else { 100 + rng.below(390) }
+      skip_ahead(tab, Duration.from_ms(gap))
+      second = match target {
+        "the same place" => first
+        "the school" => (480.0, 300.0)
+        else => middle_of(tab, css("button"))
+      }
+
+      // The last two are held till the half second is over.
+      press_at(tab, hand, second, held_for: if target == "the same place" { 0ms } else { 450ms })
+      skip_ahead(tab, 300ms)
+      starts_trip = button is "Start a trip" | "Another trip"
+      expect if starts_trip { is_waiting_in_first_hunt(tab) } else { is_free_play(tab) }
+      expect report_counts(tab).is_empty()
+    }
+  }
+}
+
+test "the keyboard neither waits for a click's half second, nor starts one" {
+  set_time_limit(40m)
+  tab = open_undrawn()
+  tab.click("Start a trip")
+  skip_ahead(tab, 200ms)
+  tab.press_in("Leave trip", "enter")
+  skip_ahead(tab, 400ms)
+  expect is_free_play(tab)
+
+  tab.press_in("Start a trip", "enter")
+  skip_ahead(tab, 200ms)
+  expect progress(tab)[0] == first_hunt[0]
+  tab.click("Leave trip")
+  skip_ahead(tab, 200ms)
+  expect is_free_play(tab)
 }
