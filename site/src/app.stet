@@ -122,7 +122,7 @@ task play {
 }
 
 view Page() {
-  <main class="dark">
+  <main class="dark" on.pointerdown={input.note_press(event)}>
     <canvas
       role="img"
       aria-label="A school of herring and a humpback whale, seen from above."

@@ -91,6 +91,9 @@ fn wait_for_hunt(tab: BrowserTab) {
   expect figures(tab)[0] == 30_000
 }
 
+// By keyboard, since hunt 1 opens sooner after a click than the sea would take a press.
+fn start_trip(tab: BrowserTab) { tab.press_in("Start a trip", "enter") }
+
 fn click_at(tab: BrowserTab, x: F64, y: F64) {
   point_at(tab, x, y)
   tab.pointer_down()
@@ -354,7 +357,7 @@ test "leaving a trip goes back to free play, and keeps a best catch" {
   skip_ahead(tab, 200ms)
   expect figures(tab) == [30_000, 0, 12_000] and best_trip(tab) == 0
 
-  tab.click("Start a trip")
+  start_trip(tab)
   wait_for_hunt(tab)
   draw_spiral(tab, 3.0, 1.0, 20.0, 9.0, turns: 3.0)
   expect tab.is_disabled("Leave trip")
@@ -370,6 +373,7 @@ test "leaving a trip goes back to free play, and keeps a best catch" {
   skip_ahead(tab, 200ms)
   expect progress(tab).is_empty() and advice(tab) == invitation and report_counts(tab)[0] == caught
 
+  skip_ahead(tab, 400ms)
   tab.click("Start a trip")
   skip_ahead(tab, 400ms)
   expect progress(tab) == ["Hunt 1 of 5: Resting", "16,000", "0", "0"]
@@ -404,7 +408,7 @@ fn expect_phone_layout(tab: BrowserTab, clear_to: F64) {
 test "a trip of bare clicks has five lunges and no stars, and its total is the best trip" {
   set_time_limit(40m)
   tab = open_sea()
-  tab.click("Start a trip")
+  start_trip(tab)
   var catches = List<Int>()
   for k, (x, y) in [(0.0, 0.0), (-12.0, 8.0), (25.0, 0.0), (0.0, 0.0), (0.0, 0.0)] {
     tab.set_gpu_drawing(false)
@@ -443,7 +447,7 @@ test "an interrupted touch scores 0 with no report, and a lower total leaves the
   set_time_limit(40m)
   tab = open_sea()
   tab.store(:local, "best trip", "90000")
-  tab.click("Start a trip")
+  start_trip(tab)
   wait_for_hunt(tab)
   draw_spiral(tab, 3.0, 1.0, 20.0, 9.0, turns: 3.0)
   tab.pointer_up()
@@ -526,7 +530,7 @@ const first_hunt: List<Text> = ["Hunt 1 of 5: Resting", "16,000", "0", "0"]
 test "a trip comes back after a reload, a lost GPU or a closed page, until it's left" {
   set_time_limit(40m)
   var tab = open_undrawn()
-  tab.click("Start a trip")
+  start_trip(tab)
   wait_for_hunt(tab)
   draw_spiral(tab, 3.0, 1.0, 20.0, 9.0, turns: 3.0)
   tab.pointer_up()
@@ -801,10 +805,10 @@ const buttons = [
   ("Free play", "[1,2,3,4,5]"),
 ]
 
-// Shows this trip, as if another tab had saved it, once the last choice is long enough ago.
+// Shows this trip, as if another tab had saved it, before the school can swim aside for a table.
 fn go_to(tab: BrowserTab, saved: Str) {
   tab.store(:unsent, "trip", saved)
-  skip_ahead(tab, 600ms)
+  skip_ahead(tab, 100ms)
 }
 
 test "whichever button was chosen, a press in the next half second does nothing, wherever it lands" {
@@ -828,7 +832,9 @@ test "whichever button was chosen, a press in the next half second does nothing,
 
       // The last two are held till the half second is over.
       press_at(tab, hand, second, held_for: if target == "the same place" { 0ms } else { 450ms })
-      skip_ahead(tab, 300ms)
+
+      // Any sooner, and Stet would take the next round's tap for part of this one.
+      skip_ahead(tab, 450ms)
       starts_trip = button is "Start a trip" | "Another trip"
       expect if starts_trip { is_waiting_in_first_hunt(tab) } else { is_free_play(tab) }
       expect report_counts(tab).is_empty()

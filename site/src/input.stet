@@ -9,6 +9,9 @@ import ./world { Mode }
 
 pub type Order = gesture(Gesture) | choice(Mode)
 
+// For this long after a button has been clicked or tapped, a press is the rest of a double click.
+const double_click_ms = 500.0
+
 var orders: List<Order> = []
 
 // The pointer that's drawing. A second finger is ignored until this one lifts.
@@ -16,6 +19,10 @@ var holder: Int? = none
 
 // Where the pointer was last seen.
 var place = space.middle
+
+// When a click or a tap last chose a button, and whether the latest press came too soon after.
+var clicked_at: F64? = none
+var was_too_soon = false
 
 // A new world is told only whether the pointer is down, and nothing of what it did before.
 pub fn start_afresh() {
@@ -27,7 +34,13 @@ pub fn take_order() -> Order? {
 }
 
 // A choice is saved at once, since the page or its GPU may be gone before the next frame.
-pub fn choose(mode: Mode) {
+pub fn choose(mode: Mode, click: PointerEvent) {
+  // A key's click has a count of 0.
+  if click.click_count > 0 {
+    if @was_too_soon { return }
+    @clicked_at = click.time_stamp
+  }
+
   logbook.save(if mode == :new_trip { Trip() } else { none })
   @orders.push(:choice(mode))
 }
@@ -35,8 +48,11 @@ pub fn choose(mode: Mode) {
 // Whether there's a choice that the world has yet to hear of.
 pub fn is_choosing() -> Bool { @orders.any(order => order is :choice(_)) }
 
+// Hears of every press, since a button's click doesn't say when it began.
+pub fn note_press(event: PointerEvent) { @was_too_soon = is_too_soon(event) }
+
 pub fn press(event: PointerEvent) {
-  if event.button != 0 or is_another(event) { return }
+  if event.button != 0 or is_too_soon(event) or is_another(event) { return }
   (@holder, @place) = (event.id, place_of(event))
   @orders.push(:gesture(:press(@place)))
 }
@@ -52,6 +68,10 @@ pub fn end(event: PointerEvent, gesture: Gesture) {
   if @holder != event.id { return }
   @holder = none
   @orders.push(:gesture(gesture))
+}
+
+fn is_too_soon(event: PointerEvent) -> Bool {
+  @clicked_at is some(time) and event.time_stamp < time + double_click_ms
 }
 
 fn is_another(event: PointerEvent) -> Bool { @holder is some(id) and id != event.id }

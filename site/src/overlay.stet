@@ -44,7 +44,7 @@ pub view Overlay() {
         aria-disabled={not score.may_choose}
         on.click={
           if score.may_choose {
-            input.choose(if @is_in_trip { :free_play } else { :new_trip })
+            input.choose(if @is_in_trip { :free_play } else { :new_trip }, event)
           }
         }
       >

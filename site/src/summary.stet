@@ -31,8 +31,10 @@ pub view Summary(finished: Trip) {
       "Total {finished.total().with_commas()}, with {finished.stars().with_noun("star", "stars")}"
     </h2>
     <div class="row">
-      <button class="primary" autofocus on.click={input.choose(:new_trip)}>"Another trip"</button>
-      <button on.click={input.choose(:free_play)}>"Free play"</button>
+      <button class="primary" autofocus on.click={input.choose(:new_trip, event)}>
+        "Another trip"
+      </button>
+      <button on.click={input.choose(:free_play, event)}>"Free play"</button>
     </div>
   </section>
 }
