@@ -858,3 +858,46 @@ test "the keyboard neither waits for a click's half second, nor starts one" {
   skip_ahead(tab, 200ms)
   expect is_free_play(tab)
 }
+
+// ## The bests
+
+// The best catch and the best trip.
+fn bests(tab: BrowserTab) -> (Int, Int) { (figures(tab)[2], best_trip(tab)) }
+
+// Reloads in free play, with nothing left of the storage that a killed browser may lose.
+fn kill(tab: BrowserTab) {
+  for key in tab.stored_keys(:local) { tab.store(:local, key, none, is_heard: false) }
+  tab.store(:unsent, "trip", "null", is_heard: false)
+  reload(tab)
+}
+
+test "a best that has been shown is never lost or lowered, wherever it came from" {
+  set_time_limit(40m)
+  tab = open_undrawn()
+  click_at(tab, 0.0, 0.0)
+  skip_ahead(tab, 1200ms)
+  caught = report_counts(tab)[0]
+  kill(tab)
+  expect caught > 2000 and bests(tab) == (caught, 0)
+
+  // The game used to save them here.
+  tab.store(:local, "best catch", "12000", is_heard: false)
+  tab.store(:local, "best trip", "60000", is_heard: false)
+  reload(tab)
+  expect bests(tab) == (12_000, 60_000)
+  go_to(tab, "[1,2,3,4,5]")
+  expect tab.is_visible("Another trip") and bests(tab) == (12_000, 60_000)
+  kill(tab)
+  expect bests(tab) == (12_000, 60_000)
+
+  // Another tab may save over them, and so may what's put back after a kill.
+  go_to(tab, "[17000,16000,12000,15000,4920]")
+  for area in [test_tabs.TabStorageArea.local, :unsent] {
+    for key in ["best catch", "best trip"] { tab.store(area, key, "7") }
+    skip_ahead(tab, 100ms)
+    expect bests(tab) == (17_000, 64_920)
+  }
+
+  kill(tab)
+  expect bests(tab) == (17_000, 64_920)
+}
