@@ -1,4 +1,5 @@
 // The words and numbers that lie over the sea.
+import ./bests
 import ./input
 import ./report { Report }
 import ./rules/breath
@@ -35,8 +36,8 @@ pub view Overlay() {
         label={if score.is_whales_catch { "Whale's catch" } else { "Last catch" }}
         count={score.last_catch else 0}
       />
-      <Figure label="Your best" count={score.best_catch}/>
-      <Figure label="Best trip" count={score.best_trip}/>
+      <Figure label="Your best" count={bests.best_catch.value}/>
+      <Figure label="Best trip" count={bests.best_trip.value}/>
     </dl>
     if score.finished_trip is none {
       // A button that was really disabled would lose the keyboard's focus at every lunge.

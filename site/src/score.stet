@@ -1,7 +1,7 @@
 // The figures that the page shows. Those about fish are counted on the GPU, so they come a moment
 // late.
 import gpu
-import storage
+import ./bests
 import ./hunt { Phase }
 import ./report { Report }
 import ./rules/breath
@@ -22,12 +22,6 @@ pub var escaping = 0
 pub var last_catch: Int? = none
 pub var is_whales_catch = false
 pub var last_report: Report? = none
-
-live saved_best = storage.slot("best catch", 0)
-pub live best_catch = @saved_best.value
-
-live saved_best_trip = storage.slot("best trip", 0)
-pub live best_trip = @saved_best_trip.value
 
 pub live finished_trip: Trip? = if @current_trip?.stage == :finished { @current_trip } else { none }
 
@@ -54,7 +48,7 @@ pub fn follow(world: World) {
 fn show_trip(latest: Trip?) {
   if latest is some(shown) {
     if shown.catches != @current_trip?.catches and shown.catches.max() is some(most) {
-      save_catch(most)
+      bests.best_catch.raise_to(most)
     }
 
     if shown.stage == :finished and latest != @finished_trip { save_trip(shown) }
@@ -63,13 +57,10 @@ fn show_trip(latest: Trip?) {
   @current_trip = latest
 }
 
-fn save_catch(caught: Int) { @saved_best.change(it => it = max(it, caught)) }
-
 fn save_trip(finished: Trip) {
   proved require finished.stage == :finished
 
-  total = finished.total()
-  @saved_best_trip.change(it => it = max(it, total))
+  bests.best_trip.raise_to(finished.total())
 }
 
 // While there's no GPU, the page shows the trip that will come back, and no other can begin.
@@ -97,5 +88,5 @@ pub action record(haul: Haul, is_by_person: Bool, leg: Leg?) {
   (@last_catch, @is_whales_catch) = (counted.caught, not is_by_person)
   if not is_by_person { return }
   @last_report = counted
-  save_catch(counted.caught)
+  bests.best_catch.raise_to(counted.caught)
 }
