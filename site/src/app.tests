@@ -901,3 +901,107 @@ test "a best that has been shown is never lost or lowered, wherever it came from
   kill(tab)
   expect bests(tab) == (17_000, 64_920)
 }
+
+// ## A net in another tab
+
+const second_hunt: List<Text> = ["Hunt 2 of 5: Running", "15,000", "0", "0"]
+
+fn wait_till_open(tab: BrowserTab) { expect becomes_true(12s, () => advice(tab) == invitation) }
+
+// A tab that was hidden while its whale was rising, in the hunt that follows these catches.
+fn hide_in_mid_lunge(saved: Str) -> BrowserTab {
+  tab = open_saved(saved)
+  wait_till_open(tab)
+  click_at(tab, 0.0, 0.0)
+  skip_ahead(tab, 300ms)
+  expect advice(tab) == "The whale is rising…"
+  tab.hide()
+  tab
+}
+
+// Shows the first tab alone for three seconds, and then the second too.
+fn show_in_turn(first: BrowserTab, second: BrowserTab) {
+  second.hide()
+  first.show()
+  skip_ahead(first, 3s)
+  second.show()
+  skip_ahead(second, 200ms)
+}
+
+test "a hidden tab's lunge, from a trip that was left, isn't scored in the next" {
+  set_time_limit(40m)
+  a = hide_in_mid_lunge("[]")
+  b = open_undrawn()
+  b.click("Leave trip")
+  skip_ahead(b, 1s)
+  b.click("Start a trip")
+  skip_ahead(b, 600ms)
+  b.finger_down(css("canvas"), 480.0, 300.0)
+  skip_ahead(b, 100ms)
+  b.cancel_touch()
+  skip_ahead(b, 300ms)
+  expect progress(b) == second_hunt
+
+  show_in_turn(a, b)
+  for tab in [a, b] { expect progress(tab) == second_hunt and bests(tab) == (0, 0) }
+}
+
+test "opening the page cuts another tab's net short, and that 0 stands" {
+  set_time_limit(40m)
+  a = hide_in_mid_lunge("[17000,16000,12000,15000]")
+  b = open_undrawn()
+  rows = b.texts(css("tbody tr"))
+  expect rows[4] == "5. Strung out 13,000 0" and b.is_visible("Total 60,000, with 4 stars")
+
+  show_in_turn(a, b)
+  for tab in [a, b] {
+    expect tab.texts(css("tbody tr")) == rows and bests(tab) == (17_000, 60_000)
+    reload(tab)
+    expect tab.texts(css("tbody tr")) == rows and bests(tab) == (17_000, 60_000)
+  }
+}
+
+test "a window that stands open shows no score for another's net until there is one" {
+  set_time_limit(40m)
+  a = open_saved("[]")
+  b = open_undrawn()
+  wait_till_open(a)
+  always(
+    () => progress(b) != second_hunt,
+    () => {
+      draw_spiral(a, 3.0, 1.0, 20.0, 9.0, turns: 3.0)
+      expect progress(b) == first_hunt
+      a.pointer_up()
+      skip_ahead(a, 3300ms)
+    },
+  )
+
+  caught = report_counts(a)[0]
+  expect caught > 16_000
+  for tab in [a, b] {
+    expect progress(tab) == ["Hunt 2 of 5: Running", "15,000", caught.with_commas(), "1"]
+  }
+}
+
+test "a click on the sea cuts another window's net short, and uses up no hunt of its own" {
+  set_time_limit(40m)
+  is_closed = each(true, false)
+  a = open_saved("[]")
+  b = open_undrawn()
+  wait_till_open(a)
+  draw_spiral(a, 3.0, 1.0, 20.0, 20.0, turns: 0.2)
+  if is_closed { a.close() }
+  skip_ahead(b, 500ms)
+  expect progress(b) == first_hunt
+
+  click_at(b, 0.0, 0.0)
+  wait_for_hunt(b)
+  expect progress(b) == second_hunt and air(b) == 420 and report_counts(b).is_empty()
+
+  // The press that was drawing is over too, though it's still held.
+  if not is_closed {
+    wait_till_open(a)
+    skip_ahead(a, 200ms)
+    expect progress(a) == second_hunt and advice(a) == invitation
+  }
+}
