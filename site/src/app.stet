@@ -4,7 +4,8 @@ import gpu
 import graphics
 import shading { Camera2d }
 import ./input
-import ./logbook
+import ./kept
+import ./logbook { Logbook }
 import ./look/scene
 import ./overlay { Overlay }
 import ./rules/stock { Haul, Stock }
@@ -24,7 +25,7 @@ claim before score.record(recorded, _, _) {
 }
 
 // Only a person's choice saves a trip without the checks in `save_and_show`.
-claim never uses logbook.save except [save_and_show, input.choose]
+claim never uses Logbook.choose except [input.choose]
 claim never uses score.follow except [save_and_show]
 
 const step_ms = F64(space.step_seconds) * 1000.0
@@ -34,14 +35,13 @@ var has_gpu: Bool? = none
 
 // A browser may take its GPU away, as after a long sleep, and then have none for a while.
 task find_gpu {
-  _ = logbook.catch_up()
-  score.wait_for_world(logbook.kept_trip())
+  score.wait_for_world(kept.come_back())
   loop {
     @has_gpu = await gpu.start()
     if @has_gpu == true {
       await gpu.lost()
       @has_gpu = none
-      score.wait_for_world(logbook.kept_trip())
+      score.wait_for_world(kept.come_back())
     }
 
     await sleep(2s)
@@ -57,7 +57,7 @@ fn fit(canvas: HTMLCanvasElement) -> Camera2d {
 // A fresh sea, with any trip that has been kept.
 fn start_world(canvas: HTMLCanvasElement) -> World {
   input.start_afresh()
-  World(fit(canvas), logbook.kept_trip())
+  World(fit(canvas), kept.come_back())
 }
 
 // Takes the steps that are due. They're too few for the whale to gulp twice.
@@ -78,10 +78,8 @@ fn take_steps(edit world: World, edit unspent: F64) -> Haul? {
 // Returns false if another tab has played or left the trip, so that this world is out of date.
 // That's asked on every frame, since a tab that was frozen isn't told.
 fn save_and_show(world: World) -> Bool {
-  if logbook.catch_up() { return false }
-
   // A trip that a person has just chosen to end mustn't be saved again.
-  if not input.is_choosing() { logbook.follow(world.trip) }
+  if not input.is_choosing() and not kept.follow(world.trip) { return false }
   score.follow(world)
   true
 }

@@ -2,7 +2,7 @@
 // quick tap is missed.
 import shading { Vec2, clamp, vec2 }
 import ./hunt { Gesture }
-import ./logbook
+import ./kept
 import ./space
 import ./trip { Trip }
 import ./world { Mode }
@@ -41,7 +41,7 @@ pub fn choose(mode: Mode, click: PointerEvent) {
     @clicked_at = click.time_stamp
   }
 
-  logbook.save(if mode == :new_trip { Trip() } else { none })
+  kept.choose(if mode == :new_trip { Trip() } else { none })
   @orders.push(:choice(mode))
 }
 

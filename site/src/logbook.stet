@@ -9,16 +9,22 @@ const key = "trip"
 // This area outlasts a browser that's killed, as a phone's often is.
 const area = page.StorageArea.unsent
 
-// What the trip would come back with. It's right even if the browser couldn't save it.
-var catches: List<u32>? = none
+// One tab's view of what's saved. `catches` are what its trip would come back with, and are right
+// even if the browser couldn't save them. `seen` is what the browser held when it last looked.
+pub type Logbook { catches: List<u32>? = none, seen: Text? = none }
 
-// What the browser held when this page last read or wrote it.
-var seen: Text? = none
+// For a page that has just been opened.
+pub fn Logbook.new() -> Logbook {
+  var opened = Logbook {}
+  _ = opened.catch_up()
+  opened
+}
 
-pub fn kept_trip() -> Trip? { Trip.resume(try @catches) }
+// The trip for a fresh sea.
+pub fn Logbook.come_back(edit self) -> Trip? { Trip.resume(try @catches) }
 
-// Takes in anything that this page didn't save itself, and says whether there was any.
-pub fn catch_up() -> Bool {
+// Takes in anything that this tab didn't save itself, and says whether there was any.
+fn Logbook.catch_up(edit self) -> Bool {
   text = Storage.get(area, key)
   if text == @seen { return false }
   (@catches, @seen) = (from_text(text)?.catches, text)
@@ -26,11 +32,16 @@ pub fn catch_up() -> Bool {
 }
 
 // Saves a trip if it has got any further. So a page that's idle never writes over another's trip.
-pub fn follow(latest: Trip?) {
-  if latest?.catches_to_keep() != @catches { save(latest) }
+// Returns false if another tab has played or left the trip, so that `latest` is out of date.
+pub fn Logbook.follow(edit self, latest: Trip?) -> Bool {
+  if @catch_up() { return false }
+  if latest?.catches_to_keep() != @catches { @save(latest) }
+  true
 }
 
-pub fn save(latest: Trip?) {
+pub fn Logbook.choose(edit self, chosen: Trip?) { @save(chosen) }
+
+fn Logbook.save(edit self, latest: Trip?) {
   // The last thing that's asked of the browser is to forget, unless it has taken this very trip.
   claim before Storage.set(_, _, text) { text is none or text == to_text(latest) }
   claim last Storage.set(_, _, text) returned is_saved and (is_saved or text is none)
