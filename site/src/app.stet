@@ -28,6 +28,9 @@ claim before score.record(recorded, _, _) {
 claim never uses Logbook.choose except [input.choose]
 claim never uses score.follow except [save_and_show]
 
+// A window that merely stands open never takes the turn, which is what cuts another's net short.
+claim never uses Logbook.take_turn except [Logbook.new, input.press, input.choose]
+
 const step_ms = F64(space.step_seconds) * 1000.0
 
 var screen: HTMLCanvasElement? = none
@@ -75,8 +78,8 @@ fn take_steps(edit world: World, edit unspent: F64) -> Haul? {
   gulp
 }
 
-// Returns false if another tab has played or left the trip, so that this world is out of date.
-// That's asked on every frame, since a tab that was frozen isn't told.
+// Returns false if another tab has played or left the trip, or cut this net short, so that this
+// world is out of date. That's asked on every frame, since a tab that was frozen isn't told.
 fn save_and_show(world: World) -> Bool {
   // A trip that a person has just chosen to end mustn't be saved again.
   if not input.is_choosing() and not kept.follow(world.trip) { return false }

@@ -26,6 +26,8 @@ var was_too_soon = false
 
 // A new world is told only whether the pointer is down, and nothing of what it did before.
 pub fn start_afresh() {
+  // A press is over once another tab has been opened or played.
+  if not kept.has_turn() { @holder = none }
   @orders = if @holder is none { [] } else { [:gesture(:press(@place))] }
 }
 
@@ -53,6 +55,7 @@ pub fn note_press(event: PointerEvent) { @was_too_soon = is_too_soon(event) }
 
 pub fn press(event: PointerEvent) {
   if event.button != 0 or is_too_soon(event) or is_another(event) { return }
+  kept.take_turn()
   (@holder, @place) = (event.id, place_of(event))
   @orders.push(:gesture(:press(@place)))
 }

@@ -1,7 +1,12 @@
-// Keeps the trip in the browser, so that it can come back. All that's saved is a list of its
-// catches, or null in free play.
-import json
+// Keeps the trip in the browser, so that it can come back and every tab shows the same one. What's
+// saved is a list of its catches, a `Netting` while a net has yet to be scored, or null in free
+// play.
+//
+// A tab takes a new turn when it's opened or played, and a net only lasts for the turn that it was
+// begun in. No turn comes twice, so a net that has been cut short scores 0 for good.
+import json { Json }
 import page
+import uuid
 import ./trip { Trip }
 
 const key = "trip"
@@ -9,60 +14,120 @@ const key = "trip"
 // This area outlasts a browser that's killed, as a phone's often is.
 const area = page.StorageArea.unsent
 
+// The turn is kept apart, since what's put back after a kill mustn't bring an old one with it.
+const turn_key = "turn"
+const turn_area = page.StorageArea.local
+
+data Netting { catches: List<u32>, turn: Text }
+Netting is Json { is_saved = true }
+
+// What the browser held, and the scores that this stood for.
+data Sight { text: Text? = none, catches: List<u32>? = none }
+
 // One tab's view of what's saved. `catches` are what its trip would come back with, and are right
-// even if the browser couldn't save them. `seen` is what the browser held when it last looked.
-pub type Logbook { catches: List<u32>? = none, seen: Text? = none }
+// even if the browser couldn't save them. If it `has_net`, the last is the 0 that this would score.
+pub type Logbook {
+  catches: List<u32>? = none,
+  has_net: Bool = false,
+  turn: Text = "",
+  seen: Sight = Sight {},
+}
 
 // For a page that has just been opened.
 pub fn Logbook.new() -> Logbook {
   var opened = Logbook {}
-  _ = opened.catch_up()
+  opened.take_turn()
   opened
 }
 
-// The trip for a fresh sea.
-pub fn Logbook.come_back(edit self) -> Trip? { Trip.resume(try @catches) }
+// Cuts short any other tab's net. Removing the turn does that too, if a new one can't be saved.
+pub fn Logbook.take_turn(edit self) {
+  if Storage.get(turn_area, turn_key) == @turn { return }
+  @turn = uuid.v4(Random.bytes(16)).text()
+  if not Storage.set(turn_area, turn_key, @turn) { _ = Storage.set(turn_area, turn_key, none) }
+}
 
-// Takes in anything that this tab didn't save itself, and says whether there was any.
-fn Logbook.catch_up(edit self) -> Bool {
-  text = Storage.get(area, key)
-  if text == @seen { return false }
-  (@catches, @seen) = (from_text(text)?.catches, text)
-  true
+// False once another tab has been opened or played. A browser that can't save lets any tab play.
+pub fn Logbook.has_turn(self) -> Bool { (Storage.get(turn_area, turn_key) else @turn) == @turn }
+
+// The trip for a fresh sea. That's the end of this tab's net, but not of another's.
+pub fn Logbook.come_back(edit self) -> Trip? {
+  _ = @catch_up()
+  back = Trip.resume(try @catches)
+  if @has_net { @save(back) }
+  back
 }
 
 // Saves a trip if it has got any further. So a page that's idle never writes over another's trip.
-// Returns false if another tab has played or left the trip, so that `latest` is out of date.
+// Returns false if another tab has got in first, so that `latest` is out of date.
 pub fn Logbook.follow(edit self, latest: Trip?) -> Bool {
+  claim before Logbook.save(_, _) {
+    last Logbook.catch_up returned false and last Logbook.has_turn returned true
+  }
+
   if @catch_up() { return false }
-  if latest?.catches_to_keep() != @catches { @save(latest) }
+  if latest?.catches_to_keep() == @catches and is_netting(latest) == @has_net { return true }
+  if not @has_turn() { return false }
+  @save(latest)
   true
 }
 
-pub fn Logbook.choose(edit self, chosen: Trip?) { @save(chosen) }
+pub fn Logbook.choose(edit self, chosen: Trip?) {
+  @take_turn()
+  @save(chosen)
+}
+
+// Takes in anything that this tab didn't do itself, and says whether there was any.
+fn Logbook.catch_up(edit self) -> Bool {
+  sight = look()
+  if sight == @seen { return false }
+  (@catches, @has_net, @seen) = (sight.catches, false, sight)
+  true
+}
 
 fn Logbook.save(edit self, latest: Trip?) {
   // The last thing that's asked of the browser is to forget, unless it has taken this very trip.
-  claim before Storage.set(_, _, text) { text is none or text == to_text(latest) }
+  claim before Storage.set(_, _, text) { text is none or text == to_text(latest, old @turn) }
   claim last Storage.set(_, _, text) returned is_saved and (is_saved or text is none)
 
-  @catches = latest?.catches_to_keep()
+  (@catches, @has_net) = (latest?.catches_to_keep(), is_netting(latest))
 
-  // An older save would bring back a trip that was left, or one that's short of a catch.
-  if not Storage.set(area, key, to_text(latest)) { _ = Storage.set(area, key, none) }
-  @seen = Storage.get(area, key)
+  // Other tabs would show a 0 for a net whose turn couldn't be saved. And an older save would bring
+  // back a trip that was left, or one that's short of a catch.
+  is_kept =
+    Storage.get(turn_area, turn_key) == @turn and Storage.set(area, key, to_text(latest, @turn))
+  if not is_kept { _ = Storage.set(area, key, none) }
+  @seen = look()
 }
 
-fn to_text(latest: Trip?) -> Text {
-  if latest is some(under_way) { json.encode(under_way.catches_to_keep()) } else { "null" }
+fn look() -> Sight {
+  text = Storage.get(area, key)
+  Sight { text, catches: from_text(text, Storage.get(turn_area, turn_key))?.catches }
 }
 
-fn from_text(text: Str?) -> Trip? { Trip.resume(try json.try_decode<List<u32>>(try text)) }
+fn is_netting(latest: Trip?) -> Bool { latest?.stage == :hunting }
 
-// Whenever a trip is saved, it reads back with every catch that it had, the same total, and no
-// breath given back.
-pub proof fn trip_reads_back(was: Trip) {
-  claim from_text(to_text(was)) is some(back)
+fn to_text(latest: Trip?, turn: Str) -> Text {
+  under_way = latest else return "null"
+  catches = under_way.catches
+  if is_netting(latest) { json.encode(Netting { catches, turn }) } else { json.encode(catches) }
+}
+
+// `turn` is the one that the browser is in now.
+fn from_text(text: Str?, turn: Str?) -> Trip? {
+  saved = try text
+  if json.try_decode<Netting>(saved) is some(net) {
+    return Trip.resume(if turn == net.turn { net.catches } else { net.catches + [0] })
+  }
+
+  Trip.resume(try json.try_decode<List<u32>>(saved))
+}
+
+// Whenever a trip is saved, it reads back in any later turn with every catch that it had, the same
+// total, and no breath given back.
+pub proof fn trip_reads_back(was: Trip, turn: Str, later: Str?) {
+  require later != turn
+  claim from_text(to_text(was, turn), later) is some(back)
     and back.catches.size >= was.catches.size
     and back.catches[..was.catches.size] == was.catches
     and back.total() == was.total()
@@ -70,6 +135,11 @@ pub proof fn trip_reads_back(was: Trip) {
     and (back.stage == :finished) == (was.breaths == 5)
 }
 
-pub proof fn free_play_reads_back() {
-  claim from_text(to_text(none)) is none and from_text(none) is none
+// Till then it reads as just the catches that have been scored, with nothing for a net under way.
+pub proof fn no_score_is_read_early(was: Trip, turn: Str) {
+  claim from_text(to_text(was, turn), turn)?.catches == was.catches
+}
+
+pub proof fn free_play_reads_back(turn: Str, later: Str?) {
+  claim from_text(to_text(none, turn), later) is none and from_text(none, later) is none
 }

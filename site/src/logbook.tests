@@ -68,6 +68,7 @@ fn play(deeds: [(Int, Deed)]) {
         story = Story { scores: tab.trip?.catches }
       }
       :press => {
+        tab.book.take_turn()
         tab.has_pressed = true
         if story.netter != who { story.score(0) }
       }
@@ -113,4 +114,56 @@ test "every tab shows the same scores, which never change, whatever the others d
   // At the end they're all looked at.
   for who in 0..3 { deeds.push((who, :frame(:gulp(9)))) }
   play(deeds)
+}
+
+const net_in_first_tab: [(Int, Deed)] = [(0, :start), (0, :press), (0, :frame(:begin))]
+
+test "a net that another tab has cut short stays so, though its own tab is pressed again" {
+  cut = each(Deed.open, :press, :start, :leave)
+  play(net_in_first_tab + [(1, cut), (0, :press), (0, :frame(:gulp(9))), (1, :frame(:nothing))])
+}
+
+test "a tab that loses its GPU gives up its own net, and nobody else's" {
+  play(net_in_first_tab + [(each(0, 1), :lose_gpu), (0, :frame(:gulp(9))), (1, :frame(:nothing))])
+}
+
+test "a press that was made in one trip begins no net in the next" {
+  play([(0, :start), (0, :press), (1, :leave), (1, :start), (0, :frame(:begin))])
+}
+
+// A tab whose first net is under way.
+fn netting_tab() -> Tab {
+  var tab = Tab()
+  tab.book.choose(Trip())
+  (tab.trip, tab.has_pressed) = (Trip(), true)
+  expect tab.step(:begin) and tab.book.follow(tab.trip)
+  tab
+}
+
+test "a net that's put back after a kill has been cut short, and a catch that's put back stands" {
+  _ = netting_tab()
+  with_net = Storage.get(area, key)
+  _ = Storage.set(area, key, "[]")
+  var reopened = Tab()
+  for (put_back, scores) in [(with_net, "[0]"), (some("[9]"), "[9]")] {
+    _ = Storage.set(area, key, put_back)
+    expect not reopened.book.follow(reopened.trip)
+    reopened.start_afresh()
+    expect json.encode(reopened.trip?.catches) == scores
+  }
+}
+
+test "a page that can't save still cuts another's net short as it opens" {
+  var first = netting_tab()
+  Storage.set.answer_next(false)
+  expect Tab().trip?.catches == [0]
+  expect first.step(:gulp(9)) and not first.book.follow(first.trip)
+  expect first.book.come_back()?.catches == [0]
+}
+
+test "a tab whose turn can't be saved still plays, and shows no other tab a 0 that could change" {
+  Storage.set.answer_next(false)
+  var tab = Tab { book: Logbook(), trip: Trip(), has_pressed: true }
+  expect tab.step(:begin) and tab.book.follow(tab.trip) and look().catches is none
+  expect tab.step(:gulp(9)) and tab.book.follow(tab.trip) and tab.book.come_back()?.catches == [9]
 }
