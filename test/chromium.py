@@ -129,3 +129,7 @@ class Browser:
         place = self.middle_of(label)
         self.mouse("mousePressed", place, "left", buttons=1)
         self.mouse("mouseReleased", place, "left")
+
+    def finger(self, kind, *places):
+        points = [{"x": x, "y": y} for x, y in places]
+        self.call("Input.dispatchTouchEvent", type=kind, touchPoints=points)

@@ -1005,3 +1005,18 @@ test "a click on the sea cuts another window's net short, and uses up no hunt of
     expect progress(a) == second_hunt and advice(a) == invitation
   }
 }
+
+// test/lost_release.py has the presses that aren't still held.
+test "a press that's still held goes on drawing after its tab was hidden and shown" {
+  set_time_limit(40m)
+  tab = open_undrawn()
+  point_at(tab, -20.0, 0.0)
+  tab.pointer_down()
+  skip_ahead(tab, 100ms)
+  tab.hide()
+  wait(1s)
+  tab.show()
+  point_at(tab, 20.0, 0.0)
+  skip_ahead(tab, 500ms)
+  expect air(tab) < 420 and advice(tab).starts_with("Close in gently.")
+}
