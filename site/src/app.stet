@@ -123,7 +123,11 @@ task play {
 }
 
 view Page() {
-  <main class="dark" on.pointerdown={input.note_press(event)}>
+  <main
+    class="dark"
+    on.mount={input.watch_for_lost_release()}
+    on.pointerdown={input.note_press(event)}
+  >
     <canvas
       role="img"
       aria-label="A school of herring and a humpback whale, seen from above."

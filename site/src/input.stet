@@ -1,5 +1,6 @@
 // Keeps what the pointer and the buttons have done until the world is ready for it, so that no
 // quick tap is missed.
+import browser
 import shading { Vec2, clamp, vec2 }
 import ./hunt { Gesture }
 import ./kept
@@ -12,10 +13,13 @@ pub type Order = gesture(Gesture) | choice(Mode)
 // For this long after a button has been clicked or tapped, a press is the rest of a double click.
 const double_click_ms = 500.0
 
+// `kind` is the browser's word for a mouse, a pen or a finger.
+data Pointer { id: Int, kind: Text }
+
 var orders: List<Order> = []
 
 // The pointer that's drawing. A second finger is ignored until this one lifts.
-var holder: Int? = none
+var holder: Pointer? = none
 
 // Where the pointer was last seen.
 var place = space.middle
@@ -56,28 +60,57 @@ pub fn note_press(event: PointerEvent) { @was_too_soon = is_too_soon(event) }
 pub fn press(event: PointerEvent) {
   if event.button != 0 or is_too_soon(event) or is_another(event) { return }
   kept.take_turn()
-  (@holder, @place) = (event.id, place_of(event))
+  await_release.stop()
+  kind = if event.touch { "touch" } else if event.pen { "pen" } else { "mouse" }
+  (@holder, @place) = (Pointer { id: event.id, kind }, place_of(event))
   @orders.push(:gesture(:press(@place)))
 }
 
 pub fn move(event: PointerEvent) {
-  if is_another(event) { return }
+  if is_another(event) or await_release.running { return }
   if @orders.last() is some(:gesture(:move(_))) { _ = @orders.pop() }
   @place = place_of(event)
   @orders.push(:gesture(:move(@place)))
 }
 
 pub fn end(event: PointerEvent, gesture: Gesture) {
-  if @holder != event.id { return }
+  if @holder?.id == event.id { let_go(gesture) }
+}
+
+fn let_go(gesture: Gesture) {
+  if @holder is none { return }
   @holder = none
   @orders.push(:gesture(gesture))
+}
+
+// A release may never reach the page. These are the signs of that, heard before any other handler.
+pub fn watch_for_lost_release() {
+  window.on_pageshow(event => if event.persisted { let_go(:cancel) })
+  window.on_pointermove(
+    event => if @holder?.kind == event.pointer_type and event.buttons == 0 { await_release() },
+    capture: true,
+  )
+
+  // A primary pointer only comes down when no other of its kind is.
+  window.on_pointerdown(
+    event => if @holder?.kind == event.pointer_type and event.is_primary { let_go(:cancel) },
+    capture: true,
+  )
+}
+
+// A stroke's last move can have no buttons down, with its release just behind it.
+action await_release() {
+  skip if running
+
+  await sleep(100ms)
+  let_go(:cancel)
 }
 
 fn is_too_soon(event: PointerEvent) -> Bool {
   @clicked_at is some(time) and event.time_stamp < time + double_click_ms
 }
 
-fn is_another(event: PointerEvent) -> Bool { @holder is some(id) and id != event.id }
+fn is_another(event: PointerEvent) -> Bool { @holder is some(held) and held.id != event.id }
 
 // A drag can leave the window, but the whale stays inside it.
 fn place_of(event: PointerEvent) -> Vec2 {
