@@ -1020,3 +1020,32 @@ test "a press that's still held goes on drawing after its tab was hidden and sho
   skip_ahead(tab, 500ms)
   expect air(tab) < 420 and advice(tab).starts_with("Close in gently.")
 }
+
+// ## The final table
+
+// Whether all that's to be read is on the screen, apart, and under no panel but its own.
+fn is_readable_at(tab: BrowserTab, width: Int, height: Int) -> Bool {
+  tab.resize(width, height)
+  heading = tab.bounding_boxes(css("h1, .figures"))
+  boxes = heading + tab.bounding_boxes(css(".report dl, .report p, tr, h2, button"))
+  for k, box in boxes {
+    if box.x < 0 or box.x + box.width > F64(width) { return false }
+    if box.y < 0 or box.y + box.height > F64(height) { return false }
+    if boxes[..k].any(other => other.overlaps(box)) { return false }
+  }
+
+  panel = tab.bounding_box(css("footer"))
+  not heading.any(box => box.overlaps(panel))
+    and not tab.overflows_horizontally(css("header, footer, dl, .catches"))
+}
+
+test "on a phone on its side, the figures, the report and the final table can all be read" {
+  set_time_limit(40m)
+  tab = open_saved("[17000,16000,12000,15000]")
+  wait_till_open(tab)
+  click_at(tab, 0.0, 0.0)
+  skip_ahead(tab, 3300ms)
+  expect report_counts(tab).size == 3 and tab.count(css("tbody tr, button")) == 7
+  sizes: List<(Int, Int)> = [(667, 331), (640, 300), (568, 320), (568, 300)]
+  expect sizes.filter(((width, height)) => not is_readable_at(tab, width, height)) == []
+}
