@@ -1039,13 +1039,28 @@ fn is_readable_at(tab: BrowserTab, width: Int, height: Int) -> Bool {
     and not tab.overflows_horizontally(css("header, footer, dl, .catches"))
 }
 
-test "on a phone on its side, the figures, the report and the final table can all be read" {
+// Windows on their side, from the smallest up, on both sides of each size where the styles change.
+fn unreadable_windows(tab: BrowserTab) -> List<(Int, Int)> {
+  var found = List<(Int, Int)>()
+  for width in [568, 600, 640, 641, 667, 832, 833, 960, 2000] {
+    for height in [300, 310, 320, 328, 329, 331, 340, 375, 480, 481, 567, 639] {
+      if height < width and not is_readable_at(tab, width, height) { found.push((width, height)) }
+    }
+  }
+
+  found
+}
+
+test "in any window on its side, the figures, the report and the final table can all be read" {
   set_time_limit(40m)
   tab = open_saved("[17000,16000,12000,15000]")
   wait_till_open(tab)
   click_at(tab, 0.0, 0.0)
   skip_ahead(tab, 3300ms)
   expect report_counts(tab).size == 3 and tab.count(css("tbody tr, button")) == 7
-  sizes: List<(Int, Int)> = [(667, 331), (640, 300), (568, 320), (568, 300)]
-  expect sizes.filter(((width, height)) => not is_readable_at(tab, width, height)) == []
+  expect unreadable_windows(tab) == []
+
+  // These are the widest numbers that there can be.
+  go_to(tab, "[30000,30000,30000,30000,30000]")
+  expect best_trip(tab) == 150_000 and unreadable_windows(tab) == []
 }
