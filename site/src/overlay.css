@@ -60,3 +60,14 @@ progress::-moz-progress-bar { background: #9cf0ea; }
   footer { right: var(--edge); }
   .report { display: flex; align-items: center; gap: 0.9rem; }
 }
+
+/* On a small phone on its side, the final table needs the height. So the figures go back beside the
+   title, and then the report goes beside the table. */
+@media (orientation: landscape) and (min-width: 35rem) and (max-width: 40rem) {
+  .with-table .figures { grid-area: auto; gap: 0.9rem; }
+}
+
+@media (orientation: landscape) and (min-width: 35rem) and (max-height: 20.5rem) {
+  footer.with-table { right: auto; display: flex; flex-direction: row-reverse; gap: 0.9rem; }
+  .with-table .report { display: block; }
+}

@@ -26,8 +26,9 @@ fn advice() -> Text {
 
 pub view Overlay() {
   live is_in_trip = score.current_trip is not none and score.finished_trip is none
+  live has_table = score.finished_trip is not none
 
-  <header>
+  <header class.with-table={@has_table}>
     <h1 class.sr-only={@is_in_trip}>"The Bubble Net"</h1>
     if @is_in_trip and score.current_trip is some(under_way) { <Progress under_way={under_way}/> }
     <dl class="figures">
@@ -53,7 +54,7 @@ pub view Overlay() {
       </button>
     }
   </header>
-  <footer>
+  <footer class.with-table={@has_table}>
     if score.phase is :blowing | :rising {
       <p class="tally"><b>{score.in_reach.with_commas()}</b>" within reach"</p>
     } else if score.phase == :gulping
