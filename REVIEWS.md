@@ -1,4 +1,5 @@
 # Reviews
+Bugs 1 to 3 and 5 to 8 have since been fixed. Bug 4 and the questions for the owner stay as they are, and README.md lists them under Limits.
 
 ## 2027-01-08, at a439a37
 **Tried in test tabs:** two tabs on one trip, a lost GPU in mid-stroke, full storage, odd saves, random steps, 5 to 15 frames a second, small and turned phones, a release over a button, a click during a lunge, a lunge in the corner, and nets that are far too tight or held until they pop. **Tried on the built page, in Chromium in real time:** whole trips, crashing the GPU's process around a gulp, and killing the browser (SIGKILL) and opening it again on the same profile.
