@@ -24,7 +24,9 @@ claim before score.record(recorded, _, _) {
   any World.step returned some(haul) { identical(recorded, haul) }
 }
 
-// Only a person's choice saves a trip without the checks in `save_and_show`.
+// Only a person's choice, or a net that has lost its sea, saves a trip without the checks in
+// `save_and_show`.
+claim never uses Logbook.save except [save_and_show, input.choose, Logbook.come_back]
 claim never uses Logbook.choose except [input.choose]
 claim never uses score.follow except [save_and_show]
 
