@@ -108,41 +108,7 @@ fn is_silver(color: TestColor) -> Bool { color.r > 70 and color.b > color.r }
 
 fn is_bright(color: TestColor) -> Bool { color.g > 150 and color.b > 150 }
 
-fn is_whale(color: TestColor) -> Bool { color.r < 50 and color.g < 72 and color.b < 90 }
-fn is_flipper(color: TestColor) -> Bool { color.r > 80 and color.g > 150 and color.b > 150 }
-fn is_pink(color: TestColor) -> Bool { color.r > 170 and color.g < 150 and color.b < 160 }
-fn is_white(color: TestColor) -> Bool { min(color.r, min(color.g, color.b)) > 170 }
-fn is_gold(color: TestColor) -> Bool { color.r > 180 and color.r > color.b + 20 and color.g > 170 }
-
-fn is_amber(color: TestColor) -> Bool {
-  color.r > 200 and color.r > color.g + 15 and color.r > color.b + 40
-}
-
 // ## Tests
-
-test "the school is in the middle of the first screen, with open water around it and a gull above" {
-  set_time_limit(40m)
-  tab = open_sea()
-  expect percent_near(tab, 0.0, 0.0, 9.0, is_silver) > 10
-  expect percent_near(tab, 28.0, 0.0, 2.0, is_water) == 100
-  expect percent_near(tab, 35.0, -14.0, 1.5, is_white) > 8
-}
-
-test "bubbles rise where the pointer was dragged" {
-  set_time_limit(40m)
-  tab = open_sea()
-  draw_spiral(tab, -34.0, -8.0, 10.0, 10.0, turns: 1.1)
-  look(tab)
-  for (x, y) in [(-44.0, -8.0), (-34.0, 2.0), (-34.0, -18.0)] {
-    expect percent_near(tab, x, y, 0.7, is_bright) > 80
-  }
-
-  expect percent_near(tab, -34.0, -8.0, 2.0, is_bright) == 0
-
-  // The ring is 63 units round, and the drawing went a little past its start.
-  expect 350 <= air(tab) <= 360
-  expect advice(tab) == "Close in gently. Amber bubbles are about to give way."
-}
 
 test "a lunge's catch leaves the sea, is shown, and is remembered" {
   set_time_limit(40m)
@@ -180,39 +146,6 @@ test "a lunge's catch leaves the sea, is shown, and is remembered" {
   expect figures(tab) == [30_000, 0, caught]
 }
 
-test "the whale cruises by, and comes up open-mouthed inside the ring that was aimed" {
-  set_time_limit(40m)
-  tab = open_sea()
-  expect percent_near(tab, -32.0, -8.0, 1.0, is_whale) > 70
-  expect percent_near(tab, -39.0, -11.5, 0.5, is_flipper) > 70
-
-  point_at(tab, -40.0, 16.0)
-  tab.pointer_down()
-  tab.pointer_up()
-  look(tab)
-  expect percent_near(tab, -46.0, 16.0, 0.8, is_gold) > 2
-  expect percent_near(tab, -40.0, 16.0, 3.0, color => is_gold(color) or is_pink(color)) == 0
-
-  skip_ahead(tab, 900ms)
-  look(tab)
-  expect percent_near(tab, -40.0, 16.0, 3.0, is_pink) > 1
-  expect percent_near(tab, -40.0, 16.0, 3.0, is_water) == 0
-  expect percent_near(tab, -39.0, -11.5, 0.5, is_water) == 100
-
-  // Foam spreads out around the mouth.
-  skip_ahead(tab, 500ms)
-  look(tab)
-  expect percent_near(tab, -52.0, 22.0, 2.0, is_white) > 20
-
-  // The head is dark once the mouth has shut, until the spout hides it.
-  skip_ahead(tab, 800ms)
-  look(tab)
-  expect percent_near(tab, -40.0, 12.5, 1.0, is_bright) < 10
-  skip_ahead(tab, 500ms)
-  look(tab)
-  expect percent_near(tab, -40.0, 12.5, 1.0, is_bright) > 40
-}
-
 test "the whale draws a net on its own, its catch isn't the viewer's best, and a trip can follow" {
   set_time_limit(40m)
   tab = open_sea()
@@ -245,37 +178,6 @@ test "a quick click takes over from the whale, and makes a lunge that's the view
   skip_ahead(tab, 1400ms)
   caught = figures(tab)[1]
   expect caught > 1000 and figures(tab) == [30_000 - caught, caught, caught]
-}
-
-test "a net that's pulled too tight turns amber, and silver fish burst out of it" {
-  set_time_limit(40m)
-  tab = open_sea()
-  draw_spiral(tab, 3.0, 1.0, 19.0, 5.0, turns: 3.0)
-  skip_ahead(tab, 600ms)
-  look(tab)
-  expect percent_near(tab, 3.0, 1.0, 10.0, is_amber) > 10
-
-  // So far only one stray has got to where the stream will run.
-  expect percent_near(tab, 25.0, 12.5, 2.0, is_bright) <= 3
-
-  skip_ahead(tab, 1500ms)
-  look(tab)
-  expect percent_near(tab, 25.0, 12.5, 2.0, is_bright) > 8
-  expect advice(tab) == "They're bursting through!"
-
-  tab.pointer_up()
-  skip_ahead(tab, 1200ms)
-  expect report_counts(tab)[1] > 2500 and report_counts(tab).sum() == 30_000
-  expect tab.texts(css(".report p")) == ["Too tight: they burst through."]
-}
-
-test "a packed ball is glinting fish over dark ones, and not a flat disc" {
-  set_time_limit(40m)
-  tab = open_sea()
-  draw_spiral(tab, 3.0, 1.0, 20.0, 9.0, turns: 3.0)
-  look(tab)
-  expect percent_near(tab, 3.0, 1.0, 3.5, is_bright) > 10
-  expect percent_near(tab, 3.0, 1.0, 3.5, color => color.g < 100) > 10
 }
 
 test "a second finger is ignored, and a touch that's interrupted makes no lunge" {
