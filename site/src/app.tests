@@ -70,8 +70,6 @@ fn figures(tab: BrowserTab) -> List<Int> {
 
 fn best_trip(tab: BrowserTab) -> Int { number(tab.texts(css(".figures dd"))[3]) }
 
-fn labels(tab: BrowserTab) -> List<Text> { tab.texts(css("dt")).map(label => label.lower_ascii()) }
-
 // The fish that were caught, broke out and were missed, or nothing if there's no report.
 fn report_counts(tab: BrowserTab) -> List<Int> {
   tab.texts(css(".report dd")).map(text => number(text))
@@ -106,79 +104,7 @@ fn is_water(color: TestColor) -> Bool { color.r < 50 and 45 < color.g < 125 and 
 
 fn is_silver(color: TestColor) -> Bool { color.r > 70 and color.b > color.r }
 
-fn is_bright(color: TestColor) -> Bool { color.g > 150 and color.b > 150 }
-
 // ## Tests
-
-test "a lunge's catch leaves the sea, is shown, and is remembered" {
-  set_time_limit(40m)
-  tab = open_sea()
-  expect labels(tab) == ["in the sea", "last catch", "your best", "best trip"]
-  expect figures(tab) == [30_000, 0, 0] and air(tab) == 420
-  expect advice(tab) == "Hold and draw a spiral around the herring. Let go to lunge."
-
-  tab.click(css("canvas"))
-  skip_ahead(tab, 500ms)
-  expect advice(tab) == "The whale is rising…" and tab.has_text(css(".tally"), "within reach")
-  expect 2000 < number(tab.texts(css(".tally b"))[0]) < 6000
-
-  skip_ahead(tab, 1s)
-  caught = figures(tab)[1]
-  expect 2000 < caught < 6000 and figures(tab) == [30_000 - caught, caught, caught]
-  expect tab.texts(css(".tally")) == ["{caught.with_commas()} caught"]
-  expect labels(tab)[4..] == ["caught", "broke out", "missed"]
-  expect report_counts(tab) == [caught, 0, 30_000 - caught]
-  expect_phone_layout(tab, 725.0)
-
-  // A lunge in empty water is the last catch, but isn't the best. Newcomers arrive meanwhile.
-  skip_ahead(tab, 1800ms)
-  expect tab.texts(css(".report p")) == ["Most were outside the mouth."]
-  point_at(tab, -30.0, -5.0)
-  tab.pointer_down()
-  tab.pointer_up()
-  skip_ahead(tab, 100ms)
-  expect report_counts(tab).is_empty()
-  skip_ahead(tab, 1100ms)
-  expect report_counts(tab).sum() == figures(tab)[0] + figures(tab)[1]
-  expect figures(tab)[0] > 30_000 - caught and figures(tab)[1] < 100
-
-  tab.reload()
-  expect figures(tab) == [30_000, 0, caught]
-}
-
-test "the whale draws a net on its own, its catch isn't the viewer's best, and a trip can follow" {
-  set_time_limit(40m)
-  tab = open_sea()
-  skip_ahead(tab, 16s)
-  look(tab)
-  expect advice(tab) == "The whale is hunting on its own. Press to take over."
-  expect percent_near(tab, -1.0, 5.0, 4.0, is_bright) > 30
-
-  skip_ahead(tab, 2s)
-  expect figures(tab)[1] > 15_000 and figures(tab)[2] == 0
-  expect labels(tab)[1] == "whale's catch" and report_counts(tab).is_empty()
-
-  // A trip can be started by keyboard, once that lunge is over.
-  tab.press("tab")
-  tab.press("enter")
-  expect tab.is_focused("Start a trip") and tab.is_disabled("Start a trip")
-  expect becomes_true(3s, () => tab.is_enabled("Start a trip")) and progress(tab).is_empty()
-  tab.press("enter")
-  wait_for_hunt(tab)
-  expect progress(tab) == ["Hunt 1 of 5: Resting", "16,000", "0", "0"] and air(tab) == 420
-}
-
-test "a quick click takes over from the whale, and makes a lunge that's the viewer's own" {
-  set_time_limit(40m)
-  tab = open_sea()
-  skip_ahead(tab, 7200ms)
-  expect advice(tab) == "The whale is hunting on its own. Press to take over."
-
-  tab.click(css("canvas"))
-  skip_ahead(tab, 1400ms)
-  caught = figures(tab)[1]
-  expect caught > 1000 and figures(tab) == [30_000 - caught, caught, caught]
-}
 
 test "a second finger is ignored, and a touch that's interrupted makes no lunge" {
   set_time_limit(40m)
@@ -194,13 +120,6 @@ test "a second finger is ignored, and a touch that's interrupted makes no lunge"
   skip_ahead(tab, 1200ms)
   expect figures(tab) == [30_000, 0, 0] and report_counts(tab).is_empty()
   expect advice(tab) == "Hold and draw a spiral around the herring. Let go to lunge."
-}
-
-test "a long scribble runs out of breath" {
-  set_time_limit(40m)
-  tab = open_sea()
-  draw_spiral(tab, 0.0, 0.0, 34.0, 34.0, turns: 6.0)
-  expect air(tab) == 0 and advice(tab) == "Out of breath. Let go!"
 }
 
 test "a browser with no GPU is told so" { expect open_tab("/").is_visible(no_gpu) }
@@ -291,22 +210,6 @@ fn starless_rows(catches: [Int]) -> List<Text> {
   List.filled_by(5, k => "{k + 1}. {hunts[k]} {catches[k].with_commas()}")
 }
 
-// On an upright phone, the words have to be on the screen and apart, and have to leave the school
-// the rows of pixels from 125 to `clear_to`.
-fn expect_phone_layout(tab: BrowserTab, clear_to: F64) {
-  tab.resize(390, 844)
-  boxes = tab.bounding_boxes(css("h1:not(.sr-only), h2, dt, dd, button, footer p, label, tr"))
-  for k, box in boxes {
-    expect box.x >= 0 and box.x + box.width <= 390 and box.y >= 0 and box.y + box.height <= 844
-    expect not boxes[..k].any(other => other.overlaps(box))
-  }
-
-  header = tab.bounding_box(css("header"))
-  expect header.y + header.height <= 125 and tab.bounding_box(css("footer")).y >= clear_to
-  expect not tab.overflows_horizontally(css("header, footer, dl, .catches"))
-  tab.resize(960, 600)
-}
-
 test "a trip of bare clicks has five lunges and no stars, and its total is the best trip" {
   set_time_limit(40m)
   tab = open_sea()
@@ -319,11 +222,9 @@ test "a trip of bare clicks has five lunges and no stars, and its total is the b
     wait_for_hunt(tab)
     expect progress(tab)[..2].join(" ") == "Hunt {k + 1} of 5: {hunts[k]}"
     expect progress(tab)[2..] == [catches.sum().with_commas(), "0"]
-    expect_phone_layout(tab, 725.0)
 
     click_at(tab, x, y)
     skip_ahead(tab, 1200ms)
-    expect_phone_layout(tab, 725.0)
     catches.push(report_counts(tab)[0])
     expect catches[k] > 500 and report_counts(tab).sum() == 30_000
   }
@@ -331,7 +232,6 @@ test "a trip of bare clicks has five lunges and no stars, and its total is the b
   expect best_trip(tab) == 0
   skip_ahead(tab, 2s)
   expect tab.is_focused("Another trip")
-  expect_phone_layout(tab, 540.0)
   click_at(tab, 20.0, 0.0)
   skip_ahead(tab, 1200ms)
   expect tab.texts(css("tbody tr")) == starless_rows(catches) and figures(tab)[1] == catches[4]
@@ -921,48 +821,4 @@ test "a press that's still held goes on drawing after its tab was hidden and sho
   point_at(tab, 20.0, 0.0)
   skip_ahead(tab, 500ms)
   expect air(tab) < 420 and advice(tab).starts_with("Close in gently.")
-}
-
-// ## The final table
-
-// Whether all that's to be read is on the screen, apart, and under no panel but its own.
-fn is_readable_at(tab: BrowserTab, width: Int, height: Int) -> Bool {
-  tab.resize(width, height)
-  heading = tab.bounding_boxes(css("h1, .figures"))
-  boxes = heading + tab.bounding_boxes(css(".report dl, .report p, tr, h2, button"))
-  for k, box in boxes {
-    if box.x < 0 or box.x + box.width > F64(width) { return false }
-    if box.y < 0 or box.y + box.height > F64(height) { return false }
-    if boxes[..k].any(other => other.overlaps(box)) { return false }
-  }
-
-  panel = tab.bounding_box(css("footer"))
-  not heading.any(box => box.overlaps(panel))
-    and not tab.overflows_horizontally(css("header, footer, dl, .catches"))
-}
-
-// Windows on their side, from the smallest up, on both sides of each size where the styles change.
-fn unreadable_windows(tab: BrowserTab) -> List<(Int, Int)> {
-  var found = List<(Int, Int)>()
-  for width in [568, 600, 640, 641, 667, 832, 833, 960, 2000] {
-    for height in [300, 310, 320, 328, 329, 331, 340, 375, 480, 481, 567, 639] {
-      if height < width and not is_readable_at(tab, width, height) { found.push((width, height)) }
-    }
-  }
-
-  found
-}
-
-test "in any window on its side, the figures, the report and the final table can all be read" {
-  set_time_limit(40m)
-  tab = open_saved("[17000,16000,12000,15000]")
-  wait_till_open(tab)
-  click_at(tab, 0.0, 0.0)
-  skip_ahead(tab, 3300ms)
-  expect report_counts(tab).size == 3 and tab.count(css("tbody tr, button")) == 7
-  expect unreadable_windows(tab) == []
-
-  // These are the widest numbers that there can be.
-  go_to(tab, "[30000,30000,30000,30000,30000]")
-  expect best_trip(tab) == 150_000 and unreadable_windows(tab) == []
 }

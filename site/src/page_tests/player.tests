@@ -1,7 +1,8 @@
 // Helpers that open the game and play it. The window shows 120 by 75 units of sea, at 8 pixels to
 // the unit, and a place is given in units to the right of the middle and below it.
 import math { tau }
-import test_tabs { BrowserTab, css, open_blank_tab, wait }
+import test_tabs { BrowserTab, becomes_true, css, open_blank_tab, wait }
+import ./shown { advice, figures, gathering, invitation }
 
 // ## Opening the page
 
@@ -15,6 +16,25 @@ pub fn open_sea(is_drawn: Bool = false) -> BrowserTab {
   tab
 }
 
+// Opens the page in a browser that has this saved as its trip.
+pub fn open_saved(saved: Str) -> BrowserTab {
+  tab = open_sea()
+  tab.store(:unsent, "trip", saved)
+  reload(tab)
+  tab
+}
+
+pub fn reload(tab: BrowserTab) {
+  tab.reload()
+  skip_ahead(tab, 200ms)
+}
+
+// Saves a trip as another tab would, and waits only until this one shows it.
+pub fn save_from_elsewhere(tab: BrowserTab, saved: Str) {
+  tab.store(:unsent, "trip", saved)
+  skip_ahead(tab, 100ms)
+}
+
 // ## Waiting
 
 // Drawing in software is slow, so it's only turned on for long enough to get a picture.
@@ -26,6 +46,18 @@ pub fn look(tab: BrowserTab) {
 pub fn skip_ahead(tab: BrowserTab, time: Duration) {
   tab.set_gpu_drawing(false)
   wait(time)
+}
+
+pub fn wait_for_advice(tab: BrowserTab, words: Str, within: Duration = 12s) {
+  tab.set_gpu_drawing(false)
+  expect becomes_true(within, () => advice(tab) == words)
+}
+
+// Waits for the herring to gather, and then for the hunt to open on a full sea.
+pub fn wait_for_hunt(tab: BrowserTab) {
+  wait_for_advice(tab, gathering, within: 4s)
+  wait_for_advice(tab, invitation)
+  expect figures(tab).in_sea == 30_000
 }
 
 // ## Playing
@@ -58,3 +90,6 @@ pub fn draw_spiral(tab: BrowserTab, x: F64, y: F64, from: F64, to: F64, turns: F
 
 // A net that catches over 16,000 of a resting school, once it's let go of.
 pub fn draw_good_net(tab: BrowserTab) { draw_spiral(tab, 3.0, 1.0, 20.0, 9.0, turns: 3.0) }
+
+// A place in each of the five hunts where a bare click catches some fish, but earns no star.
+pub const bare_clicks = [(0.0, 0.0), (-12.0, 8.0), (25.0, 0.0), (0.0, 0.0), (0.0, 0.0)]

@@ -23,11 +23,38 @@ fn numbers(tab: BrowserTab, selector: Str) -> List<Int> {
   tab.texts(css(selector)).map(text => number(text))
 }
 
+// ## The figures
+
+// The defaults are what a new player sees.
+pub data Figures {
+  in_sea: Int = 30_000,
+  last_catch: Int = 0,
+  your_best: Int = 0,
+  best_trip: Int = 0,
+}
+
+pub fn figures(tab: BrowserTab) -> Figures {
+  [in_sea, last_catch, your_best, best_trip] =
+    numbers(tab, ".figures dd") else panic("there aren't four figures")
+  Figures { in_sea, last_catch, your_best, best_trip }
+}
+
+// The labels of the numbers in one part of the page, such as ".figures".
+pub fn labels(tab: BrowserTab, part: Str) -> List<Text> {
+  tab.texts(css("{part} dt")).map(label => label.lower_ascii())
+}
+
+pub fn catch_label(tab: BrowserTab) -> Text { labels(tab, ".figures")[1] }
+
+pub fn within_reach(tab: BrowserTab) -> Int { numbers(tab, ".tally b")[0] }
+
 // ## The report
 
 pub data Counts { caught: Int, broke_out: Int, missed: Int }
 
 pub fn Counts.total(self) -> Int { @caught + @broke_out + @missed }
+
+pub fn has_report(tab: BrowserTab) -> Bool { tab.count(css(".report")) > 0 }
 
 pub fn report(tab: BrowserTab) -> Counts {
   [caught, broke_out, missed] = numbers(tab, ".report dd") else panic("there's no report")
@@ -35,3 +62,25 @@ pub fn report(tab: BrowserTab) -> Counts {
 }
 
 pub fn verdict(tab: BrowserTab) -> Text { tab.texts(css(".report p")).join("") }
+
+// ## A trip
+
+const hunts = [
+  ("Resting", 16_000), ("Running", 15_000), ("Split", 11_000), ("Scattered", 14_000),
+  ("Strung out", 13_000),
+]
+
+pub data Progress { heading: Text, goal: Int, total: Int, stars: Int }
+
+// This is none in free play, and at the final table.
+pub fn progress(tab: BrowserTab) -> Progress? {
+  heading = try tab.texts(css(".trip h2")).first()
+  [goal, total, stars] = numbers(tab, ".trip dd") else panic("the trip hasn't three figures")
+  Progress { heading, goal, total, stars }
+}
+
+// The progress that should be shown at a hunt, from 1 to 5.
+pub fn at_hunt(hunt: Int, total: Int = 0, stars: Int = 0) -> Progress {
+  (name, goal) = hunts[hunt - 1]
+  Progress { heading: "Hunt {hunt} of 5: {name}", goal, total, stars }
+}
