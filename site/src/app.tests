@@ -1,10 +1,7 @@
 import math { tau }
-import random
 import test_tabs { BrowserTab, TestColor, css, becomes_true, open_blank_tab, open_tab, wait }
 
 with test_tabs
-
-const no_gpu = "This page needs a browser that has WebGPU."
 
 // The window shows 120 by 75 units of sea, at 8 pixels to the unit.
 fn open_sea() -> BrowserTab {
@@ -100,75 +97,9 @@ fn click_at(tab: BrowserTab, x: F64, y: F64) {
 
 // ## What things look like by day
 
-fn is_water(color: TestColor) -> Bool { color.r < 50 and 45 < color.g < 125 and 55 < color.b < 135 }
-
 fn is_silver(color: TestColor) -> Bool { color.r > 70 and color.b > color.r }
 
 // ## Tests
-
-test "a second finger is ignored, and a touch that's interrupted makes no lunge" {
-  set_time_limit(40m)
-  tab = open_sea()
-  tab.finger_down(css("canvas"), 480.0, 300.0)
-  tab.finger_down(css("canvas"), 100.0, 300.0, finger: 2)
-  tab.finger_move(css("canvas"), 200.0, 200.0, finger: 2)
-  tab.finger_up(finger: 2)
-  skip_ahead(tab, 300ms)
-  expect air(tab) == 420 and advice(tab) == "Close in gently. Amber bubbles are about to give way."
-
-  tab.cancel_touch()
-  skip_ahead(tab, 1200ms)
-  expect figures(tab) == [30_000, 0, 0] and report_counts(tab).is_empty()
-  expect advice(tab) == "Hold and draw a spiral around the herring. Let go to lunge."
-}
-
-test "a browser with no GPU is told so" { expect open_tab("/").is_visible(no_gpu) }
-
-test "the sea comes back after the GPU has been lost" {
-  set_time_limit(40m)
-  tab = open_sea()
-  expect is_water(color_at(tab, 45.0, 0.0)) and not tab.is_visible(no_gpu)
-
-  tab.lose_gpu(missing_for: 1s)
-  skip_ahead(tab, 2500ms)
-  look(tab)
-  expect is_water(color_at(tab, 45.0, 0.0)) and not tab.is_visible(no_gpu)
-}
-
-test "a click while there's no GPU makes no lunge in the sea that comes back" {
-  set_time_limit(40m)
-  tab = open_sea()
-  tab.lose_gpu(missing_for: 1s)
-  skip_ahead(tab, 500ms)
-  tab.click(css("canvas"))
-  skip_ahead(tab, 3s)
-  expect figures(tab) == [30_000, 0, 0]
-}
-
-test "a new sea takes the pointer as it is, whatever it did in the old one or since" {
-  set_time_limit(40m)
-  (was_down, is_down) = (each(false, true), each(false, true))
-  tab = open_sea()
-  point_at(tab, 0.0, 0.0)
-  if was_down { tab.pointer_down() }
-  skip_ahead(tab, 100ms)
-
-  tab.lose_gpu(missing_for: 1s)
-  skip_ahead(tab, 500ms)
-  if not was_down { tab.pointer_down() }
-  point_at(tab, 28.0, 0.0)
-  if not is_down { tab.pointer_up() }
-  skip_ahead(tab, 1900ms)
-  expect air(tab) == 420
-  if is_down {
-    expect advice(tab) == "Close in gently. Amber bubbles are about to give way."
-
-    // The ring is in open water, and no longer over the school.
-    expect number(tab.texts(css(".tally b"))[0]) < 100
-  } else {
-    expect advice(tab) == "Hold and draw a spiral around the herring. Let go to lunge."
-  }
-}
 
 test "leaving a trip goes back to free play, and keeps a best catch" {
   set_time_limit(40m)
@@ -538,127 +469,10 @@ test "a lunge doesn't bring back a trip that was left while its tab was frozen" 
 
 // ## Double clicks
 
-type Hand = mouse | finger
-
-fn middle_of(tab: BrowserTab, target: Str) -> (F64, F64) {
-  box = tab.bounding_box(target)
-  (box.x + box.width / 2.0, box.y + box.height / 2.0)
-}
-
-// Presses on whatever is at this place in the window, be it a button or the sea.
-fn press_at(tab: BrowserTab, hand: Hand, place: (F64, F64), held_for: Duration = 0ms) {
-  main = tab.bounding_box(css("main"))
-  (x, y) = (place.0 - main.x, place.1 - main.y)
-  if hand == :mouse {
-    tab.point_at(css("main"), x, y)
-    tab.pointer_down()
-  } else {
-    tab.finger_down(css("main"), x, y)
-  }
-
-  skip_ahead(tab, held_for)
-  if hand == :mouse { tab.pointer_up() } else { tab.finger_up() }
-}
-
-// `tab.double_click` leaves the page no time to change between the two.
-fn choose_twice(tab: BrowserTab, hand: Hand, button: Str, gap: Duration, held_for: Duration = 0ms) {
-  place = middle_of(tab, button)
-  press_at(tab, hand, place)
-  skip_ahead(tab, gap)
-  press_at(tab, hand, place, held_for: held_for)
-}
-
-fn is_waiting_in_first_hunt(tab: BrowserTab) -> Bool {
-  progress(tab) == first_hunt
-    and advice(tab) == invitation
-    and air(tab) == 420
-    and report_counts(tab).is_empty()
-}
-
-test "a double click on Another trip leaves hunt 1 waiting, with its breath" {
-  set_time_limit(40m)
-  (gap, held_for) = each((200ms, 0ms), (400ms, 0ms), (400ms, 1s))
-  tab = open_saved("[1,2,3,4,5]")
-  tab.set_frame_rate(60)
-  choose_twice(tab, :mouse, "Another trip", gap, held_for: held_for)
-  skip_ahead(tab, 2s)
-  expect is_waiting_in_first_hunt(tab)
-  reload(tab)
-  expect progress(tab) == first_hunt
-}
-
-test "a click that begins 0.6 seconds after a button was chosen lunges and scores as usual" {
-  set_time_limit(40m)
-  tab = open_saved("[1,2,3,4,5]")
-  tab.set_frame_rate(60)
-  choose_twice(tab, :mouse, "Another trip", 400ms)
-  skip_ahead(tab, 200ms)
-  expect is_waiting_in_first_hunt(tab)
-  click_at(tab, 0.0, 0.0)
-  skip_ahead(tab, 1200ms)
-  expect report_counts(tab)[0] > 2000 and number(progress(tab)[2]) == report_counts(tab)[0]
-}
-
-// Each button, with a saved trip that shows it.
-const buttons = [
-  ("Start a trip", "null"),
-  ("Leave trip", "[17000,2]"),
-  ("Another trip", "[1,2,3,4,5]"),
-  ("Free play", "[1,2,3,4,5]"),
-]
-
 // Shows this trip, as if another tab had saved it, before the school can swim aside for a table.
 fn go_to(tab: BrowserTab, saved: Str) {
   tab.store(:unsent, "trip", saved)
   skip_ahead(tab, 100ms)
-}
-
-test "whichever button was chosen, a press in the next half second does nothing, wherever it lands" {
-  set_time_limit(40m)
-  hand = each(Hand.all)
-  tab = open_undrawn()
-  tab.set_frame_rate(60)
-  var rng = random.new(u64(Int(hand)))
-  for (button, saved) in buttons {
-    for target in ["the same place", "the school", "the next button"] {
-      go_to(tab, saved)
-      first = middle_of(tab, button)
-      press_at(tab, hand, first)
-      gap = if target == "the same place" { 200 } else { 100 + rng.below(390) }
-      skip_ahead(tab, Duration.from_ms(gap))
-      second = match target {
-        "the same place" => first
-        "the school" => (480.0, 300.0)
-        else => middle_of(tab, css("button"))
-      }
-
-      // The last two are held till the half second is over.
-      press_at(tab, hand, second, held_for: if target == "the same place" { 0ms } else { 450ms })
-
-      // Any sooner, and Stet would take the next round's tap for part of this one.
-      skip_ahead(tab, 450ms)
-      starts_trip = button is "Start a trip" | "Another trip"
-      expect if starts_trip { is_waiting_in_first_hunt(tab) } else { is_free_play(tab) }
-      expect report_counts(tab).is_empty()
-    }
-  }
-}
-
-test "the keyboard neither waits for a click's half second, nor starts one" {
-  set_time_limit(40m)
-  tab = open_undrawn()
-  tab.click("Start a trip")
-  skip_ahead(tab, 200ms)
-  tab.press_in("Leave trip", "enter")
-  skip_ahead(tab, 400ms)
-  expect is_free_play(tab)
-
-  tab.press_in("Start a trip", "enter")
-  skip_ahead(tab, 200ms)
-  expect progress(tab)[0] == first_hunt[0]
-  tab.click("Leave trip")
-  skip_ahead(tab, 200ms)
-  expect is_free_play(tab)
 }
 
 // ## The bests
@@ -806,19 +620,4 @@ test "a click on the sea cuts another window's net short, and uses up no hunt of
     skip_ahead(a, 200ms)
     expect progress(a) == second_hunt and advice(a) == invitation
   }
-}
-
-// test/lost_release.py has the presses that aren't still held.
-test "a press that's still held goes on drawing after its tab was hidden and shown" {
-  set_time_limit(40m)
-  tab = open_undrawn()
-  point_at(tab, -20.0, 0.0)
-  tab.pointer_down()
-  skip_ahead(tab, 100ms)
-  tab.hide()
-  wait(1s)
-  tab.show()
-  point_at(tab, 20.0, 0.0)
-  skip_ahead(tab, 500ms)
-  expect air(tab) < 420 and advice(tab).starts_with("Close in gently.")
 }

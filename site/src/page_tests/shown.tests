@@ -84,3 +84,9 @@ pub fn at_hunt(hunt: Int, total: Int = 0, stars: Int = 0) -> Progress {
   (name, goal) = hunts[hunt - 1]
   Progress { heading: "Hunt {hunt} of 5: {name}", goal, total, stars }
 }
+
+pub fn is_free_play(tab: BrowserTab) -> Bool {
+  tab.count(css(".trip, table")) == 0
+    and tab.is_enabled("Start a trip")
+    and advice(tab) == invitation
+}
