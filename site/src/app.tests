@@ -3,17 +3,6 @@ import test_tabs { BrowserTab, TestColor, css, becomes_true, open_blank_tab, ope
 
 with test_tabs
 
-// The window shows 120 by 75 units of sea, at 8 pixels to the unit.
-fn open_sea() -> BrowserTab {
-  tab = open_blank_tab()
-  tab.add_gpu()
-  tab.resize(960, 600)
-  tab.set_frame_rate(15)
-  tab.visit("/")
-  look(tab)
-  tab
-}
-
 // Drawing in software is slow, so it's only turned on for long enough to get a picture.
 fn look(tab: BrowserTab) {
   tab.set_gpu_drawing(true)
@@ -101,37 +90,6 @@ fn is_silver(color: TestColor) -> Bool { color.r > 70 and color.b > color.r }
 
 // ## Tests
 
-test "leaving a trip goes back to free play, and keeps a best catch" {
-  set_time_limit(40m)
-  tab = open_sea()
-  tab.store(:local, "best catch", "12000")
-  tab.reload()
-  skip_ahead(tab, 200ms)
-  expect figures(tab) == [30_000, 0, 12_000] and best_trip(tab) == 0
-
-  start_trip(tab)
-  wait_for_hunt(tab)
-  draw_spiral(tab, 3.0, 1.0, 20.0, 9.0, turns: 3.0)
-  expect tab.is_disabled("Leave trip")
-  tab.pointer_up()
-  skip_ahead(tab, 1200ms)
-  caught = figures(tab)[1]
-  expect caught >= 16_000 and figures(tab)[2] == caught and tab.is_disabled("Leave trip")
-  expect progress(tab) == ["Hunt 1 of 5: Resting", "16,000", caught.with_commas(), "1"]
-  skip_ahead(tab, 2s)
-
-  // A button never lunges, and the report lasts until the next trip begins.
-  tab.click("Leave trip")
-  skip_ahead(tab, 200ms)
-  expect progress(tab).is_empty() and advice(tab) == invitation and report_counts(tab)[0] == caught
-
-  skip_ahead(tab, 400ms)
-  tab.click("Start a trip")
-  skip_ahead(tab, 400ms)
-  expect progress(tab) == ["Hunt 1 of 5: Resting", "16,000", "0", "0"]
-  expect report_counts(tab).is_empty() and figures(tab)[2] == caught and best_trip(tab) == 0
-}
-
 const hunts = [
   "Resting 16,000", "Running 15,000", "Split 11,000", "Scattered 14,000", "Strung out 13,000",
 ]
@@ -139,86 +97,6 @@ const hunts = [
 // The final table's rows, where no catch has earned a star.
 fn starless_rows(catches: [Int]) -> List<Text> {
   List.filled_by(5, k => "{k + 1}. {hunts[k]} {catches[k].with_commas()}")
-}
-
-test "a trip of bare clicks has five lunges and no stars, and its total is the best trip" {
-  set_time_limit(40m)
-  tab = open_sea()
-  start_trip(tab)
-  var catches = List<Int>()
-  for k, (x, y) in [(0.0, 0.0), (-12.0, 8.0), (25.0, 0.0), (0.0, 0.0), (0.0, 0.0)] {
-    tab.set_gpu_drawing(false)
-    expect becomes_true(3s, () => advice(tab) == gathering)
-    click_at(tab, 0.0, 0.0)
-    wait_for_hunt(tab)
-    expect progress(tab)[..2].join(" ") == "Hunt {k + 1} of 5: {hunts[k]}"
-    expect progress(tab)[2..] == [catches.sum().with_commas(), "0"]
-
-    click_at(tab, x, y)
-    skip_ahead(tab, 1200ms)
-    catches.push(report_counts(tab)[0])
-    expect catches[k] > 500 and report_counts(tab).sum() == 30_000
-  }
-
-  expect best_trip(tab) == 0
-  skip_ahead(tab, 2s)
-  expect tab.is_focused("Another trip")
-  click_at(tab, 20.0, 0.0)
-  skip_ahead(tab, 1200ms)
-  expect tab.texts(css("tbody tr")) == starless_rows(catches) and figures(tab)[1] == catches[4]
-  expect tab.texts(css("h2")) == ["Total {catches.sum().with_commas()}, with 0 stars"]
-  expect best_trip(tab) == catches.sum() and figures(tab)[2] == catches.max()
-
-  tab.press_in("Another trip", "space")
-  skip_ahead(tab, 200ms)
-  expect progress(tab) == ["Hunt 1 of 5: Resting", "16,000", "0", "0"]
-  tab.reload()
-  expect best_trip(tab) == catches.sum()
-}
-
-test "an interrupted touch scores 0 with no report, and a lower total leaves the best trip alone" {
-  set_time_limit(40m)
-  tab = open_sea()
-  tab.store(:local, "best trip", "90000")
-  start_trip(tab)
-  wait_for_hunt(tab)
-  draw_spiral(tab, 3.0, 1.0, 20.0, 9.0, turns: 3.0)
-  tab.pointer_up()
-  wait_for_hunt(tab)
-  caught = report_counts(tab)[0]
-
-  // Half of a ring, in hunt 2.
-  tab.finger_down(css("canvas"), 640.0, 300.0)
-  for (x, y) in [(593.0, 413.0), (480.0, 460.0), (367.0, 413.0), (320.0, 300.0)] {
-    tab.finger_move(css("canvas"), x, y)
-    skip_ahead(tab, 200ms)
-  }
-
-  tab.cancel_touch()
-  skip_ahead(tab, 300ms)
-  expect progress(tab) == ["Hunt 3 of 5: Split", "11,000", caught.with_commas(), "1"]
-  expect figures(tab) == [30_000, caught, caught] and report_counts(tab).is_empty()
-
-  // A press that's held while they gather begins the net.
-  for _ in 3..=5 {
-    tab.finger_down(css("canvas"), 700.0, 300.0)
-    skip_ahead(tab, 100ms)
-    expect advice(tab) == gathering
-    expect becomes_true(12s, () => advice(tab).starts_with("Close in gently.")) and air(tab) == 420
-    tab.cancel_touch()
-    skip_ahead(tab, 300ms)
-  }
-
-  expect tab.texts(css("tbody tr"))[0] == "1. Resting 16,000 {caught.with_commas()} ★"
-  expect tab.texts(css("tbody tr"))[1..] == starless_rows([caught, 0, 0, 0, 0])[1..]
-  expect tab.texts(css("h2")) == ["Total {caught.with_commas()}, with 1 star"]
-  expect best_trip(tab) == 90_000
-
-  tab.click("Free play")
-  skip_ahead(tab, 200ms)
-  expect advice(tab) == invitation
-    and tab.is_enabled("Start a trip")
-    and tab.count(css("table")) == 0
 }
 
 // ## Coming back
@@ -359,22 +237,6 @@ test "a net that's cut short scores 0, so a trip has no sixth breath" {
   expect best_trip(tab) == 17_005 and figures(tab)[2] == 17_000
 }
 
-test "a fifth catch that has only just been shown comes back, and counts for both bests" {
-  set_time_limit(40m)
-  tab = open_saved("[1,2,3,4]")
-  wait_for_hunt(tab)
-  click_at(tab, 0.0, 0.0)
-  while progress(tab)[2] == "10" and figures(tab)[1] == 0 { wait(20ms) }
-  caught = max(number(progress(tab)[2]) - 10, figures(tab)[1])
-  expect caught > 500 and best_trip(tab) == 0
-
-  tab.reload()
-  expect tab.name_of(css("table")) == "Catches"
-  expect tab.texts(css("th")) == ["Hunt", "Goal", "Catch", "Star"]
-  expect tab.texts(css("tbody tr")) == starless_rows([1, 2, 3, 4, caught])
-  expect best_trip(tab) == caught + 10 and figures(tab)[2] == caught
-}
-
 test "a trip that's left stays left, even if the GPU goes before the next frame" {
   set_time_limit(40m)
   (saved, button) = each(("[5]", "Leave trip"), ("[1,2,3,4,5]", "Free play"))
@@ -384,19 +246,6 @@ test "a trip that's left stays left, even if the GPU goes before the next frame"
   expect is_free_play(tab)
   reload(tab)
   expect is_free_play(tab)
-}
-
-test "a saved trip that makes no sense leaves the page in free play, with both bests" {
-  set_time_limit(40m)
-  tab = open_undrawn()
-  tab.store(:local, "best catch", "12000")
-  tab.store(:local, "best trip", "60000")
-  saves: List<Str?> = [none, "[17000,", "", "[1,2,3,4,5,6]", "[30001]", "[-1]", "[0.5]", "7"]
-  for saved in saves {
-    tab.store(:unsent, "trip", saved)
-    reload(tab)
-    expect is_free_play(tab) and figures(tab)[2] == 12_000 and best_trip(tab) == 60_000
-  }
 }
 
 test "a browser that can't save still plays, and brings back no older trip" {
@@ -467,56 +316,10 @@ test "a lunge doesn't bring back a trip that was left while its tab was frozen" 
   expect is_free_play(tab) and tab.stored(:unsent, "trip") == "null"
 }
 
-// ## Double clicks
-
-// Shows this trip, as if another tab had saved it, before the school can swim aside for a table.
-fn go_to(tab: BrowserTab, saved: Str) {
-  tab.store(:unsent, "trip", saved)
-  skip_ahead(tab, 100ms)
-}
-
 // ## The bests
 
 // The best catch and the best trip.
 fn bests(tab: BrowserTab) -> (Int, Int) { (figures(tab)[2], best_trip(tab)) }
-
-// Reloads in free play, with nothing left of the storage that a killed browser may lose.
-fn kill(tab: BrowserTab) {
-  for key in tab.stored_keys(:local) { tab.store(:local, key, none, is_heard: false) }
-  tab.store(:unsent, "trip", "null", is_heard: false)
-  reload(tab)
-}
-
-test "a best that has been shown is never lost or lowered, wherever it came from" {
-  set_time_limit(40m)
-  tab = open_undrawn()
-  click_at(tab, 0.0, 0.0)
-  skip_ahead(tab, 1200ms)
-  caught = report_counts(tab)[0]
-  kill(tab)
-  expect caught > 2000 and bests(tab) == (caught, 0)
-
-  // The game used to save them here.
-  tab.store(:local, "best catch", "12000", is_heard: false)
-  tab.store(:local, "best trip", "60000", is_heard: false)
-  reload(tab)
-  expect bests(tab) == (12_000, 60_000)
-  go_to(tab, "[1,2,3,4,5]")
-  expect tab.is_visible("Another trip") and bests(tab) == (12_000, 60_000)
-  kill(tab)
-  expect bests(tab) == (12_000, 60_000)
-
-  // Another tab may save over them, and so may what's put back after a kill.
-  go_to(tab, "[17000,16000,12000,15000,4920]")
-  for area in [test_tabs.TabStorageArea.local, :unsent] {
-    for key in ["best catch", "best trip"] { tab.store(area, key, "7") }
-    skip_ahead(tab, 100ms)
-    expect bests(tab) == (17_000, 64_920)
-  }
-
-  kill(tab)
-  expect bests(tab) == (17_000, 64_920)
-}
 
 // ## A net in another tab
 

@@ -75,6 +75,9 @@ pub fn click_at(tab: BrowserTab, x: F64, y: F64) {
   tab.pointer_up()
 }
 
+// By keyboard, since hunt 1 opens sooner after a click than the sea would take a press.
+pub fn start_trip(tab: BrowserTab) { tab.press_in("Start a trip", "enter") }
+
 // Presses, and draws from one radius to another without letting go. A turn takes 1.8 seconds.
 pub fn draw_spiral(tab: BrowserTab, x: F64, y: F64, from: F64, to: F64, turns: F64 = 1.0) {
   point_at(tab, x + from, y)

@@ -39,6 +39,12 @@ pub fn figures(tab: BrowserTab) -> Figures {
   Figures { in_sea, last_catch, your_best, best_trip }
 }
 
+// "Your best" and "Best trip".
+pub fn bests(tab: BrowserTab) -> (Int, Int) {
+  shown = figures(tab)
+  (shown.your_best, shown.best_trip)
+}
+
 // The labels of the numbers in one part of the page, such as ".figures".
 pub fn labels(tab: BrowserTab, part: Str) -> List<Text> {
   tab.texts(css("{part} dt")).map(label => label.lower_ascii())
@@ -83,6 +89,16 @@ pub fn progress(tab: BrowserTab) -> Progress? {
 pub fn at_hunt(hunt: Int, total: Int = 0, stars: Int = 0) -> Progress {
   (name, goal) = hunts[hunt - 1]
   Progress { heading: "Hunt {hunt} of 5: {name}", goal, total, stars }
+}
+
+pub fn table_rows(tab: BrowserTab) -> List<Text> { tab.texts(css("tbody tr")) }
+
+// The rows that the final table should have, where no catch has earned a star.
+pub fn starless_rows(catches: [Int]) -> List<Text> {
+  List.filled_by(5, k => {
+    (name, goal) = hunts[k]
+    "{k + 1}. {name} {goal.with_commas()} {catches[k].with_commas()}"
+  })
 }
 
 pub fn is_free_play(tab: BrowserTab) -> Bool {
