@@ -156,3 +156,9 @@ test "a trip that's left while the browser can't save doesn't come back" {
   reload(tab)
   expect is_free_play(tab)
 }
+
+test "a net that was saved in an earlier turn comes back as a catch of 0" {
+  set_time_limit(40m)
+  tab = open_saved(`{"catches":[17000,2],"turn":"earlier"}`)
+  expect progress(tab) == at_hunt(4, total: 17_002, stars: 1) and bests(tab) == (17_000, 0)
+}

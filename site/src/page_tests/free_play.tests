@@ -84,3 +84,27 @@ test "a quick click takes over from the whale, and makes a lunge that's the view
   expect caught > 1000
   expect figures(tab) == Figures { in_sea: 30_000 - caught, last_catch: caught, your_best: caught }
 }
+
+test "a report lasts until the whale begins a net of its own, and the catch lasts longer" {
+  set_time_limit(40m)
+  tab = open_sea()
+  click_at(tab, 0.0, 0.0)
+  skip_ahead(tab, 25s)
+  caught = report(tab).caught
+
+  skip_ahead(tab, 2s)
+  expect advice(tab) == on_its_own and not has_report(tab) and catch_label(tab) == "last catch"
+  expect caught > 2000 and figures(tab).last_catch == caught and figures(tab).your_best == caught
+}
+
+test "the whale's catch is called the last catch again once the player has lunged" {
+  set_time_limit(40m)
+  tab = open_sea()
+  skip_ahead(tab, 21s)
+  expect catch_label(tab) == "whale's catch"
+  expect figures(tab).last_catch > 15_000 and figures(tab).your_best == 0
+
+  click_at(tab, 0.0, 0.0)
+  skip_ahead(tab, 1200ms)
+  expect catch_label(tab) == "last catch" and figures(tab).last_catch == report(tab).caught
+}

@@ -1,8 +1,10 @@
 // A browser that has no GPU, or that takes it away for a while.
 import test_tabs { open_tab }
 import ./pixels { color_at, is_water }
-import ./player { click_at, look, open_sea, point_at, skip_ahead }
-import ./shown { Figures, advice, air, closing_in, figures, invitation, within_reach }
+import ./player { click_at, look, open_saved, open_sea, point_at, skip_ahead }
+import ./shown {
+  Figures, advice, air, at_hunt, closing_in, figures, invitation, progress, within_reach,
+}
 
 with test_tabs
 
@@ -54,4 +56,17 @@ test "a new sea takes the pointer as it is, whatever it did in the old one or si
   } else {
     expect advice(tab) == invitation
   }
+}
+
+test "while there's no GPU, a trip is still shown, and can't be left" {
+  set_time_limit(40m)
+  tab = open_saved("[17000,2]")
+  third_hunt = at_hunt(3, total: 17_002, stars: 1)
+  tab.lose_gpu(missing_for: 1s)
+  skip_ahead(tab, 500ms)
+  expect progress(tab) == third_hunt and tab.is_disabled("Leave trip")
+
+  tab.press_in("Leave trip", "enter")
+  skip_ahead(tab, 2s)
+  expect progress(tab) == third_hunt and tab.is_enabled("Leave trip")
 }

@@ -1,11 +1,11 @@
 // What the GPU draws.
-import test_tabs
+import test_tabs { BrowserTab }
 import ./pixels {
-  is_amber, is_bright, is_flipper, is_gold, is_pink, is_silver, is_water, is_whale, is_white,
-  percent_near,
+  color_at, is_amber, is_bright, is_flipper, is_gold, is_pink, is_silver, is_water, is_whale,
+  is_white, percent_near,
 }
 import ./player { click_at, draw_good_net, draw_spiral, look, open_sea, skip_ahead }
-import ./shown { advice, air, closing_in, report, verdict }
+import ./shown { advice, air, closing_in, report, rising, verdict }
 
 with test_tabs
 
@@ -93,4 +93,28 @@ test "a packed ball is glinting fish over dark ones, and not a flat disc" {
   look(tab)
   expect percent_near(tab, 3.0, 1.0, 3.5, is_bright) > 10
   expect percent_near(tab, 3.0, 1.0, 3.5, color => color.g < 100) > 10
+}
+
+// On how many of a place's four sides the dashed ring is this many pixels away, give or take three.
+fn sides_with_ring(tab: BrowserTab, x: F64, y: F64, pixels: F64) -> Int {
+  [(1.0, 0.0), (0.0, 1.0), (-1.0, 0.0), (0.0, -1.0)].count(((right, down)) => {
+    // Looking along the ring as well finds a dash, even if there's a gap straight ahead.
+    [-8.0, -4.0, 0.0, 4.0, 8.0].any(along => [-3.0, -1.5, 0.0, 1.5, 3.0].any(slack => {
+      (out, aside) = ((pixels + slack) / 8.0, along / 8.0)
+      is_gold(color_at(tab, x + right * out + down * aside, y + down * out + right * aside))
+    }))
+  })
+}
+
+test "the view zooms in on a lunge, unless the browser asks for reduced motion" {
+  set_time_limit(40m)
+  is_reduced = each(true, false)
+  tab = open_sea()
+  tab.set_reduced_motion(is_reduced)
+  click_at(tab, -40.0, 16.0)
+  skip_ahead(tab, 660ms)
+  look(tab)
+  expect advice(tab) == rising
+  expect sides_with_ring(tab, -40.0, 16.0, 48.0) == if is_reduced { 4 } else { 0 }
+  expect sides_with_ring(tab, -40.0, 16.0, 68.0) == if is_reduced { 0 } else { 4 }
 }

@@ -5,8 +5,8 @@ import ./player {
   wait_for_hunt,
 }
 import ./shown {
-  advice, air, at_hunt, bests, has_report, invitation, is_free_play, progress, report, rising,
-  table_rows,
+  advice, air, at_hunt, bests, closing_in, figures, has_report, invitation, is_free_play, progress,
+  report, rising, table_rows,
 }
 
 with test_tabs
@@ -143,5 +143,23 @@ test "a click on the sea cuts another window's net short, and uses up no hunt of
     wait_for_advice(a, invitation)
     skip_ahead(a, 200ms)
     expect progress(a) == at_hunt(2) and advice(a) == invitation
+  }
+}
+
+test "in free play, two windows each have a net and a report of their own, and share a best" {
+  set_time_limit(40m)
+  a = open_sea()
+  draw_spiral(a, 3.0, 1.0, 20.0, 20.0, turns: 0.5)
+  b = open_sea()
+  click_at(b, 0.0, 0.0)
+  skip_ahead(b, 300ms)
+  expect advice(a) == closing_in and advice(b) == rising
+
+  a.pointer_up()
+  skip_ahead(a, 1200ms)
+  expect report(a) != report(b)
+  best = max(report(a).caught, report(b).caught)
+  for tab in [a, b] {
+    expect report(tab).total() == 30_000 and figures(tab).your_best == best
   }
 }
