@@ -4,14 +4,14 @@ import gpu
 import graphics
 import shading { Camera2d }
 import ./input
-import ./kept
-import ./logbook { Logbook }
+import ./logbook { Logbook, Standing }
 import ./look/scene
 import ./overlay { Overlay }
 import ./rules/stock { Haul, Stock }
 import ./school { School }
 import ./score
 import ./space
+import ./tab_logbook
 import ./world { World }
 
 // Nothing on the page can go round the steps whose claims say how fish move and are caught.
@@ -40,13 +40,13 @@ var has_gpu: Bool? = none
 
 // A browser may take its GPU away, as after a long sleep, and then have none for a while.
 task find_gpu {
-  score.wait_for_world(kept.come_back())
+  score.wait_for_world(tab_logbook.come_back())
   loop {
     @has_gpu = await gpu.start()
     if @has_gpu == true {
       await gpu.lost()
       @has_gpu = none
-      score.wait_for_world(kept.come_back())
+      score.wait_for_world(tab_logbook.come_back())
     }
 
     await sleep(2s)
@@ -62,7 +62,7 @@ fn fit(canvas: HTMLCanvasElement) -> Camera2d {
 // A fresh sea, with any trip that has been kept.
 fn start_world(canvas: HTMLCanvasElement) -> World {
   input.start_afresh()
-  World(fit(canvas), kept.come_back())
+  World(fit(canvas), tab_logbook.come_back())
 }
 
 // Takes the steps that are due. They're too few for the whale to gulp twice.
@@ -80,13 +80,16 @@ fn take_steps(edit world: World, edit unspent: F64) -> Haul? {
   gulp
 }
 
-// Returns false if another tab has played or left the trip, or cut this net short, so that this
-// world is out of date. That's asked on every frame, since a tab that was frozen isn't told.
-fn save_and_show(world: World) -> Bool {
+// A world that's out of date is neither saved nor shown. That's asked on every frame, since a tab
+// that was frozen isn't told.
+fn save_and_show(world: World) -> Standing {
   // A trip that a person has just chosen to end mustn't be saved again.
-  if not input.is_choosing() and not kept.follow(world.trip) { return false }
+  if not input.is_choosing() and tab_logbook.save_progress(world.trip) == :out_of_date {
+    return :out_of_date
+  }
+
   score.follow(world)
-  true
+  :up_to_date
 }
 
 task play {
@@ -112,7 +115,7 @@ task play {
     gulp = take_steps(edit world, edit unspent)
     scene.draw(world, canvas, not wants_stillness.matches)
     await world.take_stock()
-    if not save_and_show(world) {
+    if save_and_show(world) == :out_of_date {
       world = start_world(canvas)
       continue
     }

@@ -3,8 +3,8 @@
 import browser
 import shading { Vec2, clamp, vec2 }
 import ./hunt { Gesture }
-import ./kept
 import ./space
+import ./tab_logbook
 import ./trip { Trip }
 import ./world { Mode }
 
@@ -31,7 +31,7 @@ var was_too_soon = false
 // A new world is told only whether the pointer is down, and nothing of what it did before.
 pub fn start_afresh() {
   // A press is over once another tab has been opened or played.
-  if not kept.has_turn() { @holder = none }
+  if not tab_logbook.has_turn() { @holder = none }
   @orders = if @holder is none { [] } else { [:gesture(:press(@place))] }
 }
 
@@ -47,7 +47,7 @@ pub fn choose(mode: Mode, click: PointerEvent) {
     @clicked_at = click.time_stamp
   }
 
-  kept.choose(if mode == :new_trip { Trip() } else { none })
+  tab_logbook.choose(if mode == :new_trip { Trip() } else { none })
   @orders.push(:choice(mode))
 }
 
@@ -59,7 +59,7 @@ pub fn note_press(event: PointerEvent) { @was_too_soon = is_too_soon(event) }
 
 pub fn press(event: PointerEvent) {
   if event.button != 0 or is_too_soon(event) or is_another(event) { return }
-  kept.take_turn()
+  tab_logbook.take_turn()
   await_release.stop()
   kind = if event.touch { "touch" } else if event.pen { "pen" } else { "mouse" }
   (@holder, @place) = (Pointer { id: event.id, kind }, place_of(event))

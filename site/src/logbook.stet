@@ -18,20 +18,19 @@ const area = page.StorageArea.unsent
 const turn_key = "turn"
 const turn_area = page.StorageArea.local
 
+// How a trip is saved while it's `hunting`. `catches` are those from before its net.
 data Netting { catches: List<u32>, turn: Text }
 Netting is Json { is_saved = true }
 
-// What the browser held, and the scores that this stood for.
-data Sight { text: Text? = none, catches: List<u32>? = none }
+// What the browser held, and the trip that this stood for in the turn that the browser was in.
+data Sight { text: Text? = none, stood_for: Trip? = none }
 
-// One tab's view of what's saved. `catches` are what its trip would come back with, and are right
-// even if the browser couldn't save them. If it `has_net`, the last is the 0 that this would score.
-pub type Logbook {
-  catches: List<u32>? = none,
-  has_net: Bool = false,
-  turn: Text = "",
-  seen: Sight = Sight {},
-}
+// One tab's view of what's saved. `trip` is as this tab last saved it or caught up with it, and is
+// right even if the browser couldn't save it. It's only ever `hunting` with this tab's own net.
+pub type Logbook { trip: Trip? = none, turn: Text = "", seen: Sight = Sight {} }
+
+// A tab's trip is out of date once another tab has played it, left it or cut its net short.
+pub type Standing = up_to_date | out_of_date
 
 // For a page that has just been opened.
 pub fn Logbook.new() -> Logbook {
@@ -53,23 +52,22 @@ pub fn Logbook.has_turn(self) -> Bool { (Storage.get(turn_area, turn_key) else @
 // The trip for a fresh sea. That's the end of this tab's net, but not of another's.
 pub fn Logbook.come_back(edit self) -> Trip? {
   _ = @catch_up()
-  back = Trip.resume(try @catches)
-  if @has_net { @save(back) }
+  back = try @trip?.in_fresh_sea()
+  if @trip?.stage == :hunting { @save(back) }
   back
 }
 
 // Saves a trip if it has got any further. So a page that's idle never writes over another's trip.
-// Returns false if another tab has got in first, so that `latest` is out of date.
-pub fn Logbook.follow(edit self, latest: Trip?) -> Bool {
+pub fn Logbook.save_progress(edit self, latest: Trip?) -> Standing {
   claim before Logbook.save(_, _) {
-    last Logbook.catch_up returned false and last Logbook.has_turn returned true
+    last Logbook.catch_up returned :up_to_date and last Logbook.has_turn returned true
   }
 
-  if @catch_up() { return false }
-  if latest?.catches_to_keep() == @catches and is_netting(latest) == @has_net { return true }
-  if not @has_turn() { return false }
+  if @catch_up() == :out_of_date { return :out_of_date }
+  if latest?.breaths == @trip?.breaths and latest?.catches == @trip?.catches { return :up_to_date }
+  if not @has_turn() { return :out_of_date }
   @save(latest)
-  true
+  :up_to_date
 }
 
 pub fn Logbook.choose(edit self, chosen: Trip?) {
@@ -77,12 +75,12 @@ pub fn Logbook.choose(edit self, chosen: Trip?) {
   @save(chosen)
 }
 
-// Takes in anything that this tab didn't do itself, and says whether there was any.
-fn Logbook.catch_up(edit self) -> Bool {
+// Takes in anything that this tab didn't do itself, and says how it stood until then.
+fn Logbook.catch_up(edit self) -> Standing {
   sight = look()
-  if sight == @seen { return false }
-  (@catches, @has_net, @seen) = (sight.catches, false, sight)
-  true
+  if sight == @seen { return :up_to_date }
+  (@trip, @seen) = (sight.stood_for, sight)
+  :out_of_date
 }
 
 fn Logbook.save(edit self, latest: Trip?) {
@@ -90,7 +88,7 @@ fn Logbook.save(edit self, latest: Trip?) {
   claim before Storage.set(_, _, text) { text is none or text == to_text(latest, old @turn) }
   claim last Storage.set(_, _, text) returned is_saved and (is_saved or text is none)
 
-  (@catches, @has_net) = (latest?.catches_to_keep(), is_netting(latest))
+  @trip = latest
 
   // Other tabs would show a 0 for a net whose turn couldn't be saved. And an older save would bring
   // back a trip that was left, or one that's short of a catch.
@@ -102,22 +100,24 @@ fn Logbook.save(edit self, latest: Trip?) {
 
 fn look() -> Sight {
   text = Storage.get(area, key)
-  Sight { text, catches: from_text(text, Storage.get(turn_area, turn_key))?.catches }
+  Sight { text, stood_for: from_text(text, Storage.get(turn_area, turn_key)) }
 }
-
-fn is_netting(latest: Trip?) -> Bool { latest?.stage == :hunting }
 
 fn to_text(latest: Trip?, turn: Str) -> Text {
   under_way = latest else return "null"
   catches = under_way.catches
-  if is_netting(latest) { json.encode(Netting { catches, turn }) } else { json.encode(catches) }
+  if under_way.stage == :hunting {
+    json.encode(Netting { catches, turn })
+  } else {
+    json.encode(catches)
+  }
 }
 
 // `turn` is the one that the browser is in now.
 fn from_text(text: Str?, turn: Str?) -> Trip? {
   saved = try text
   if json.try_decode<Netting>(saved) is some(net) {
-    return Trip.resume(if turn == net.turn { net.catches } else { net.catches + [0] })
+    return Trip.resume(net.catches, is_cut_short: turn != net.turn)
   }
 
   Trip.resume(try json.try_decode<List<u32>>(saved))

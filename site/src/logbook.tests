@@ -74,7 +74,7 @@ fn play(deeds: [(Int, Deed)]) {
       }
       :frame(progress) => {
         has_moved = tab.step(progress)
-        if not tab.book.follow(tab.trip) {
+        if tab.book.save_progress(tab.trip) == :out_of_date {
           expect story.netter != who
           tab.start_afresh()
         } else if has_moved and progress == :begin {
@@ -136,7 +136,7 @@ fn netting_tab() -> Tab {
   var tab = Tab()
   tab.book.choose(Trip())
   (tab.trip, tab.has_pressed) = (Trip(), true)
-  expect tab.step(:begin) and tab.book.follow(tab.trip)
+  expect tab.step(:begin) and tab.book.save_progress(tab.trip) == :up_to_date
   tab
 }
 
@@ -147,7 +147,7 @@ test "a net that's put back after a kill has been cut short, and a catch that's 
   var reopened = Tab()
   for (put_back, scores) in [(with_net, "[0]"), (some("[9]"), "[9]")] {
     _ = Storage.set(area, key, put_back)
-    expect not reopened.book.follow(reopened.trip)
+    expect reopened.book.save_progress(reopened.trip) == :out_of_date
     reopened.start_afresh()
     expect json.encode(reopened.trip?.catches) == scores
   }
@@ -157,13 +157,15 @@ test "a page that can't save still cuts another's net short as it opens" {
   var first = netting_tab()
   Storage.set.answer_next(false)
   expect Tab().trip?.catches == [0]
-  expect first.step(:gulp(9)) and not first.book.follow(first.trip)
+  expect first.step(:gulp(9)) and first.book.save_progress(first.trip) == :out_of_date
   expect first.book.come_back()?.catches == [0]
 }
 
 test "a tab whose turn can't be saved still plays, and shows no other tab a 0 that could change" {
   Storage.set.answer_next(false)
   var tab = Tab { book: Logbook(), trip: Trip(), has_pressed: true }
-  expect tab.step(:begin) and tab.book.follow(tab.trip) and look().catches is none
-  expect tab.step(:gulp(9)) and tab.book.follow(tab.trip) and tab.book.come_back()?.catches == [9]
+  expect tab.step(:begin) and tab.book.save_progress(tab.trip) == :up_to_date
+  expect look().stood_for is none
+  expect tab.step(:gulp(9)) and tab.book.save_progress(tab.trip) == :up_to_date
+  expect tab.book.come_back()?.catches == [9]
 }

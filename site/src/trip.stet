@@ -52,26 +52,28 @@ pub fn Trip.new() -> Trip {
   Trip {}
 }
 
-// The catches that this trip would come back with. Beginning a net uses up its hunt, so one that's
-// cut short scores 0, and the whale gets no second breath for it.
-pub fn Trip.catches_to_keep(self) -> List<u32> {
-  claim result == if @stage == :hunting { @catches + [0] } else { @catches }
-
-  var kept = copy @catches
-  if @stage == :hunting { kept.push(0) }
-  kept
-}
-
-// Takes a trip up after these catches. Returns none if no trip could have had them.
-pub fn Trip.resume(catches: [u32]) -> Trip? {
-  claim (result is none) == (catches.size > 5 or any caught in catches { caught > 30_000 })
+// Takes a trip up after the catches that it has scored. Beginning a net uses up its hunt, so one
+// that was then cut short scores 0, and the whale gets no second breath for it. Returns none if no
+// trip could have had these catches.
+pub fn Trip.resume(scored: [u32], is_cut_short: Bool = false) -> Trip? {
+  spec kept = if is_cut_short { scored + [0] } else { scored }
+  claim (result is none) == (kept.size > 5 or any caught in kept { caught > 30_000 })
   claim if result is some(back) {
-    back.catches == catches and back.stage == if catches.size == 5 { :finished } else { :gathering }
+    back.catches == kept and back.stage == if kept.size == 5 { :finished } else { :gathering }
   }
 
+  var catches: List<u32> = scored
+  if is_cut_short { catches.push(0) }
   if catches.size > legs.size or catches.any(caught => caught > school.full_size) { return none }
   stage: Stage = if catches.size == legs.size { :finished } else { :gathering }
   Trip { stage, breaths: catches.size, catches }
+}
+
+// This trip as it would come back in a fresh sea, which cuts short any net that it has.
+pub fn Trip.in_fresh_sea(self) -> Trip? {
+  claim result?.catches == if @stage == :hunting { @catches + [0] } else { @catches }
+
+  Trip.resume(@catches, is_cut_short: @stage == :hunting)
 }
 
 // The hunt that's coming, under way or just over, from 1 to 5.

@@ -57,7 +57,7 @@ test "each gathering is looked at four times a second, and is overdue within twe
 
 // The hunt, the stage and the catches that a trip would come back with.
 fn come_back(trip: Trip) -> (Int, Stage, List<u32>) {
-  back = Trip.resume(trip.catches_to_keep()) else panic("the trip didn't come back")
+  back = trip.in_fresh_sea() else panic("the trip didn't come back")
   (back.number(), back.stage, back.catches)
 }
 
