@@ -20,7 +20,7 @@ claim never uses School.step except [World.step]
 claim never uses Stock.lunge except [World.step]
 
 // The only haul that's ever recorded is one that a step returned.
-claim before score.record(recorded, _, _) {
+claim before score.record_lunge(recorded, _, _) {
   any World.step returned some(haul) { identical(recorded, haul) }
 }
 
@@ -28,7 +28,7 @@ claim before score.record(recorded, _, _) {
 // `save_and_show`.
 claim never uses Logbook.save except [save_and_show, input.choose, Logbook.come_back]
 claim never uses Logbook.choose except [input.choose]
-claim never uses score.follow except [save_and_show]
+claim never uses score.update except [save_and_show]
 
 // A window that merely stands open never takes the turn, which is what cuts another's net short.
 claim never uses Logbook.take_turn except [Logbook.new, input.press, input.choose]
@@ -40,13 +40,13 @@ var has_gpu: Bool? = none
 
 // A browser may take its GPU away, as after a long sleep, and then have none for a while.
 task find_gpu {
-  score.wait_for_world(tab_logbook.come_back())
+  score.update_without_world(tab_logbook.come_back())
   loop {
     @has_gpu = await gpu.start()
     if @has_gpu == true {
       await gpu.lost()
       @has_gpu = none
-      score.wait_for_world(tab_logbook.come_back())
+      score.update_without_world(tab_logbook.come_back())
     }
 
     await sleep(2s)
@@ -88,7 +88,7 @@ fn save_and_show(world: World) -> Standing {
     return :out_of_date
   }
 
-  score.follow(world)
+  score.update(world)
   :up_to_date
 }
 
@@ -122,7 +122,7 @@ task play {
 
     // The report waits until now, so that it never shows a catch that the trip has yet to save.
     if gulp is some(haul) {
-      score.record(haul, not world.is_on_its_own, world.trip?.leg())
+      score.record_lunge(haul, not world.is_on_its_own, world.trip?.leg())
     }
   }
 }

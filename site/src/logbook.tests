@@ -23,15 +23,15 @@ fn Tab.step(edit self, progress: Progress) -> Bool {
       :begin if trip.stage == :gathering and @has_pressed => {
         @has_pressed = false
         trip.open()
-        trip.follow(:blowing)
+        trip.keep_up_with(:blowing)
         return true
       }
-      :interrupt if trip.stage == :hunting => trip.follow(:giving_up)
+      :interrupt if trip.stage == :hunting => trip.keep_up_with(:giving_up)
       :gulp(caught) if trip.stage == :hunting => trip.score(caught)
       else => return false
     }
 
-    trip.follow(:cruising)
+    trip.keep_up_with(:cruising)
     return true
   }
 

@@ -37,8 +37,8 @@ pub view Overlay() {
         label={if score.is_whales_catch { "Whale's catch" } else { "Last catch" }}
         count={score.last_catch else 0}
       />
-      <Figure label="Your best" count={bests.best_catch.value}/>
-      <Figure label="Best trip" count={bests.best_trip.value}/>
+      <Figure label="Your best" count={bests.best_catch}/>
+      <Figure label="Best trip" count={bests.best_trip}/>
     </dl>
     if score.finished_trip is none {
       // A button that was really disabled would lose the keyboard's focus at every lunge.
@@ -58,7 +58,7 @@ pub view Overlay() {
     if score.phase is :blowing | :rising {
       <p class="tally"><b>{score.in_reach.with_commas()}</b>" within reach"</p>
     } else if score.phase == :gulping
-        and not score.record.running
+        and not score.record_lunge.running
         and score.last_catch is some(caught) {
       <p class="tally caught"><b>{caught.with_commas()}</b>" caught"</p>
     }

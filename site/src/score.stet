@@ -25,12 +25,12 @@ pub var last_report: Report? = none
 
 pub live finished_trip: Trip? = if @current_trip?.stage == :finished { @current_trip } else { none }
 
-pub fn follow(world: World) {
+pub fn update(world: World) {
   @phase = world.hunt.phase
   @is_on_its_own = world.is_on_its_own
   @air = if @phase == :cruising { breath.capacity } else { world.hunt.net.breath.air }
   @may_choose = world.may_choose()
-  show_trip(world.trip)
+  record_trip(world.trip)
 
   // A report lasts until the next net or trip begins.
   if @phase is :blowing | :rising | :giving_up or world.trip?.breaths == 0 { @last_report = none }
@@ -44,29 +44,10 @@ pub fn follow(world: World) {
   )
 }
 
-// A trip that has come back may have a catch or a total that the page had no time to count.
-fn show_trip(latest: Trip?) {
-  if latest is some(shown) {
-    if shown.catches != @current_trip?.catches and shown.catches.max() is some(most) {
-      bests.best_catch.raise_to(most)
-    }
-
-    if shown.stage == :finished and latest != @finished_trip { save_trip(shown) }
-  }
-
-  @current_trip = latest
-}
-
-fn save_trip(finished: Trip) {
-  proved require finished.stage == :finished
-
-  bests.best_trip.raise_to(finished.total())
-}
-
 // While there's no GPU, the page shows the trip that will come back, and no other can begin.
-pub fn wait_for_world(kept: Trip?) {
+pub fn update_without_world(to_come_back: Trip?) {
   @may_choose = false
-  show_trip(kept)
+  record_trip(to_come_back)
 }
 
 action show_counts(swimming: gpu.Value<u32>, within: gpu.Value<u32>, fleeing: gpu.Value<u32>) {
@@ -80,13 +61,20 @@ action show_counts(swimming: gpu.Value<u32>, within: gpu.Value<u32>, fleeing: gp
   await sleep(200ms)
 }
 
-// What the whale catches on its own isn't anyone's best, and makes no report.
-pub action record(haul: Haul, is_by_person: Bool, leg: Leg?) {
+// ## Recording
+// What's recorded is both shown and counted toward the bests.
+
+fn record_trip(latest: Trip?) {
+  if latest is some(shown) { bests.count_trip(shown, @current_trip) }
+  @current_trip = latest
+}
+
+// The whale's own lunge makes no report.
+pub action record_lunge(haul: Haul, is_by_person: Bool, leg: Leg?) {
   queue if running
 
   counted = await Report.of(haul, leg)
   (@last_catch, @is_whales_catch) = (counted.caught, not is_by_person)
-  if not is_by_person { return }
-  @last_report = counted
-  bests.best_catch.raise_to(counted.caught)
+  if is_by_person { @last_report = counted }
+  bests.count_lunge(counted.caught, is_by_person)
 }

@@ -132,8 +132,8 @@ pub fn Trip.score(edit self, caught: u32) {
   @stage = :scored
 }
 
-// Keeps up with the whale. Beginning a net uses up the hunt, and giving one up scores 0.
-pub fn Trip.follow(edit self, phase: Phase) {
+// `phase` is the whale's. Beginning a net uses up the hunt, and giving one up scores 0.
+pub fn Trip.keep_up_with(edit self, phase: Phase) {
   if @stage == :open and phase != :cruising { (@stage, @breaths) = (:hunting, @breaths + 1) }
   if @stage == :hunting and phase == :giving_up { @score(0) }
   if @stage == :scored and phase == :cruising {

@@ -1,10 +1,10 @@
 // Plays one hunt. A catch of none is an interrupted touch.
 fn play(edit trip: Trip, caught: u32?) {
   trip.open()
-  trip.follow(:blowing)
-  trip.follow(if caught is none { :giving_up } else { :gulping })
+  trip.keep_up_with(:blowing)
+  trip.keep_up_with(if caught is none { :giving_up } else { :gulping })
   if caught is some(count) { trip.score(count) }
-  trip.follow(:cruising)
+  trip.keep_up_with(:cruising)
 }
 
 test "a trip is five hunts in order, and its total is the sum of their catches" {
@@ -28,11 +28,11 @@ test "a trip is five hunts in order, and its total is the sum of their catches" 
 test "a hunt keeps its number until its lunge is over" {
   var trip = Trip()
   trip.open()
-  trip.follow(:rising)
+  trip.keep_up_with(:rising)
   trip.score(7)
-  trip.follow(:gulping)
+  trip.keep_up_with(:gulping)
   expect trip.number() == 1 and trip.total() == 7
-  trip.follow(:cruising)
+  trip.keep_up_with(:cruising)
   expect trip.number() == 2
 }
 
@@ -67,7 +67,7 @@ test "a trip comes back at its hunt, or at the next once a net has begun" {
   expect come_back(trip) == (2, :gathering, [30_000])
   trip.open()
   expect come_back(trip) == (2, :gathering, [30_000])
-  trip.follow(:blowing)
+  trip.keep_up_with(:blowing)
   expect come_back(trip) == (3, :gathering, [30_000, 0])
   trip.score(7)
   expect come_back(trip) == (3, :gathering, [30_000, 7])
@@ -76,7 +76,7 @@ test "a trip comes back at its hunt, or at the next once a net has begun" {
 test "a trip comes back finished once its fifth net has begun" {
   var trip = Trip.resume([1, 2, 3, 4]) else panic("the trip didn't come back")
   trip.open()
-  trip.follow(:blowing)
+  trip.keep_up_with(:blowing)
   expect come_back(trip) == (5, :finished, [1, 2, 3, 4, 0])
   trip.score(5)
   expect come_back(trip) == (5, :finished, [1, 2, 3, 4, 5])

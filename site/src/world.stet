@@ -205,7 +205,7 @@ pub fn World.obey(edit self, gesture: Gesture) {
 
   @instinct.defer_to(gesture)
   @hunt.obey(gesture, may_begin: @may_begin())
-  if edit @trip is some(under_way) { under_way.follow(@hunt.phase) }
+  if edit @trip is some(under_way) { under_way.keep_up_with(@hunt.phase) }
 }
 
 // Instinct only begins a hunt in free play, when the last one is over and nobody is pressing.
@@ -215,7 +215,7 @@ fn World.step_hunt(edit self) {
   if @hunt.phase == :cruising { @is_on_its_own = false }
   if edit @trip is some(under_way) {
     under_way.step()
-    under_way.follow(@hunt.phase)
+    under_way.keep_up_with(@hunt.phase)
     return
   }
 
