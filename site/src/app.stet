@@ -4,6 +4,7 @@ import gpu
 import graphics
 import shading { Camera2d }
 import ./input
+import ./input/orders
 import ./logbook { Logbook, Standing }
 import ./look/scene
 import ./overlay { Overlay }
@@ -84,7 +85,7 @@ fn take_steps(edit world: World, edit unspent: F64) -> Haul? {
 // that was frozen isn't told.
 fn save_and_show(world: World) -> Standing {
   // A trip that a person has just chosen to end mustn't be saved again.
-  if not input.is_choosing() and tab_logbook.save_progress(world.trip) == :out_of_date {
+  if not orders.has_choice() and tab_logbook.save_progress(world.trip) == :out_of_date {
     return :out_of_date
   }
 
@@ -105,7 +106,7 @@ task play {
     unspent = min(unspent + now - last_frame, 4.25 * step_ms)
     last_frame = now
     world.camera = fit(canvas)
-    while world.is_listening() and input.take_order() is some(order) {
+    while world.is_listening() and orders.take_next() is some(order) {
       match order {
         :gesture(gesture) => world.obey(gesture)
         :choice(mode) => world.choose(mode)
@@ -128,24 +129,13 @@ task play {
 }
 
 view Page() {
-  <main
-    class="dark"
-    on.mount={input.watch_for_lost_release()}
-    on.pointerdown={input.note_press(event)}
-  >
-    <canvas
-      role="img"
-      aria-label="A school of herring and a humpback whale, seen from above."
-      on.mount={@screen = element}
-      on.pointerdown={input.press(event)}
-      on.pointermove={input.move(event)}
-      on.pointerup={input.end(event, :release)}
-      on.pointercancel={input.end(event, :cancel)}
-    ></canvas>
-    if @has_gpu == false {
-      <p class="alert">"This page needs a browser that has WebGPU."</p>
-    } else {
-      <Overlay/>
-    }
+  <main class="dark">
+    <input.Sea on.ready={@screen = value}>
+      if @has_gpu == false {
+        <p class="alert">"This page needs a browser that has WebGPU."</p>
+      } else {
+        <Overlay/>
+      }
+    </input.Sea>
   </main>
 }

@@ -16,6 +16,11 @@ import ./whale { Whale }
 // What a person can choose with a button.
 pub type Mode = new_trip | free_play
 
+// The trip that choosing this begins with.
+pub fn Mode.trip(self) -> Trip? {
+  if self == :new_trip { Trip() } else { none }
+}
+
 // `is_on_its_own` says that a hunt is under way which was begun by the whale, and not by a person.
 // `trip` is none in free play, and `uncounted` is a catch of its that the GPU has yet to tell.
 pub type World {
@@ -151,7 +156,7 @@ pub fn World.choose(edit self, mode: Mode) {
   if not @may_choose() { return }
   if @instinct.is_drawing() { @hunt.obey(:cancel) }
   @instinct.defer_to(:cancel)
-  @trip = if mode == :new_trip { Trip() } else { none }
+  @trip = mode.trip()
   @uncounted = none
 }
 
