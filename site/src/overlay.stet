@@ -6,6 +6,112 @@ import ./rules/breath
 import ./score
 import ./summary { Summary }
 import ./trip { Trip }
+import ./world { Mode }
+
+type Screen = free_play | in_trip(Trip) | at_table(Trip)
+
+fn screen_for(current: Trip?) -> Screen {
+  shown = current else return :free_play
+  if shown.stage == :finished { :at_table(shown) } else { :in_trip(shown) }
+}
+
+pub view Overlay() {
+  live screen = screen_for(score.current_trip)
+
+  <div class={if @screen is :at_table(_) { "at-table" } else { "playing" }}>
+    <Header screen={@screen}/>
+    <Footer screen={@screen}/>
+  </div>
+}
+
+view Figure(label: Str, count: Int) {
+  <div><dt>{label}</dt><dd>{count.with_commas()}</dd></div>
+}
+
+// ## The header
+
+view Header(screen: Screen) {
+  <header>
+    <h1 class.sr-only={screen is :in_trip(_)}>"The Bubble Net"</h1>
+    if screen is :in_trip(under_way) { <Progress under_way={under_way}/> }
+    <Figures/>
+    if screen is not :at_table(_) {
+      <ModeButton offered={if screen is :free_play { :new_trip } else { :free_play }}/>
+    }
+  </header>
+}
+
+view Progress(under_way: Trip) {
+  <section class="trip" aria-label="Trip">
+    <h2>"Hunt {under_way.number()} of {trip.legs.size}: {under_way.leg().name}"</h2>
+    <dl>
+      <Figure label="Goal" count={under_way.leg().goal}/>
+      <Figure label="Total" count={under_way.total()}/>
+      <Figure label="Stars" count={under_way.stars()}/>
+    </dl>
+  </section>
+}
+
+view Figures() {
+  <dl class="figures">
+    <Figure label="In the sea" count={score.in_sea}/>
+    <Figure
+      label={if score.is_whales_catch { "Whale's catch" } else { "Last catch" }}
+      count={score.last_catch else 0}
+    />
+    <Figure label="Your best" count={bests.best_catch}/>
+    <Figure label="Best trip" count={bests.best_trip}/>
+  </dl>
+}
+
+// This is one button that's never really disabled, so that it keeps the keyboard's focus through a
+// choice and through a lunge.
+view ModeButton(offered: Mode) {
+  <button
+    aria-disabled={not score.may_choose}
+    on.click={if score.may_choose { input.choose(offered, event) }}
+  >
+    if offered == :new_trip { "Start a trip" } else { "Leave trip" }
+  </button>
+}
+
+// ## The footer
+
+view Footer(screen: Screen) {
+  <footer>
+    <Tally/>
+    <div role="status">
+      if score.last_report is some(counts) { <LungeReport counts={counts}/> }
+    </div>
+    if screen is :at_table(finished) {
+      <Summary finished={finished}/>
+    } else {
+      <p role="status">{advice()}</p>
+      <label>"Breath" <progress max={breath.capacity} value={score.air}></progress></label>
+    }
+  </footer>
+}
+
+view Tally() {
+  if score.phase is :blowing | :rising {
+    <p class="tally"><b>{score.in_reach.with_commas()}</b>" within reach"</p>
+  } else if score.phase == :gulping
+      and not score.record_lunge.running
+      and score.last_catch is some(caught) {
+    <p class="tally caught"><b>{caught.with_commas()}</b>" caught"</p>
+  }
+}
+
+view LungeReport(counts: Report) {
+  <section class="report" aria-label="Report">
+    <dl>
+      <Figure label="Caught" count={counts.caught}/>
+      <Figure label="Broke out" count={counts.broke_out}/>
+      <Figure label="Missed" count={counts.missed}/>
+    </dl>
+    <p>{counts.verdict()}</p>
+  </section>
+}
 
 // This many escaping fish are a breakout, and not just a few strays.
 const breakout = 1500
@@ -22,80 +128,4 @@ fn advice() -> Text {
     :rising => "The whale is rising…"
     :gulping => "Gulp!"
   }
-}
-
-pub view Overlay() {
-  live is_in_trip = score.current_trip is not none and score.finished_trip is none
-  live has_table = score.finished_trip is not none
-
-  <header class.with-table={@has_table}>
-    <h1 class.sr-only={@is_in_trip}>"The Bubble Net"</h1>
-    if @is_in_trip and score.current_trip is some(under_way) { <Progress under_way={under_way}/> }
-    <dl class="figures">
-      <Figure label="In the sea" count={score.in_sea}/>
-      <Figure
-        label={if score.is_whales_catch { "Whale's catch" } else { "Last catch" }}
-        count={score.last_catch else 0}
-      />
-      <Figure label="Your best" count={bests.best_catch}/>
-      <Figure label="Best trip" count={bests.best_trip}/>
-    </dl>
-    if score.finished_trip is none {
-      // A button that was really disabled would lose the keyboard's focus at every lunge.
-      <button
-        aria-disabled={not score.may_choose}
-        on.click={
-          if score.may_choose {
-            input.choose(if @is_in_trip { :free_play } else { :new_trip }, event)
-          }
-        }
-      >
-        if @is_in_trip { "Leave trip" } else { "Start a trip" }
-      </button>
-    }
-  </header>
-  <footer class.with-table={@has_table}>
-    if score.phase is :blowing | :rising {
-      <p class="tally"><b>{score.in_reach.with_commas()}</b>" within reach"</p>
-    } else if score.phase == :gulping
-        and not score.record_lunge.running
-        and score.last_catch is some(caught) {
-      <p class="tally caught"><b>{caught.with_commas()}</b>" caught"</p>
-    }
-    <div role="status">
-      if score.last_report is some(counts) { <LungeReport counts={counts}/> }
-    </div>
-    if score.finished_trip is some(finished) {
-      <Summary finished={finished}/>
-    } else {
-      <p role="status">{advice()}</p>
-      <label>"Breath" <progress max={breath.capacity} value={score.air}></progress></label>
-    }
-  </footer>
-}
-
-view Progress(under_way: Trip) {
-  <section class="trip" aria-label="Trip">
-    <h2>"Hunt {under_way.number()} of {trip.legs.size}: {under_way.leg().name}"</h2>
-    <dl>
-      <Figure label="Goal" count={under_way.leg().goal}/>
-      <Figure label="Total" count={under_way.total()}/>
-      <Figure label="Stars" count={under_way.stars()}/>
-    </dl>
-  </section>
-}
-
-view LungeReport(counts: Report) {
-  <section class="report" aria-label="Report">
-    <dl>
-      <Figure label="Caught" count={counts.caught}/>
-      <Figure label="Broke out" count={counts.broke_out}/>
-      <Figure label="Missed" count={counts.missed}/>
-    </dl>
-    <p>{counts.verdict()}</p>
-  </section>
-}
-
-view Figure(label: Str, count: Int) {
-  <div><dt>{label}</dt><dd>{count.with_commas()}</dd></div>
 }

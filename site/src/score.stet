@@ -23,8 +23,6 @@ pub var last_catch: Int? = none
 pub var is_whales_catch = false
 pub var last_report: Report? = none
 
-pub live finished_trip: Trip? = if @current_trip?.stage == :finished { @current_trip } else { none }
-
 pub fn update(world: World) {
   @phase = world.hunt.phase
   @is_on_its_own = world.is_on_its_own

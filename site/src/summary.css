@@ -1,7 +1,7 @@
+/* This lies in the overlay's footer, and takes its gold, its heading and its buttons from there. */
 .summary { display: grid; gap: 0.4rem; }
-h2 { margin: 0; color: #ffdf94; font: italic 1.25rem/1.2 Georgia, serif; font-variant-numeric: lining-nums; }
-[role=img] { color: #ffdf94; }
-button { min-height: 2.75rem; pointer-events: auto; }
+h2 { font-size: 1.25rem; line-height: 1.2; }
+[role=img] { color: var(--gold); }
 
 /* The table lies straight on its panel, in rows that are low enough for a phone. */
 table, thead, tr, th, td { margin: 0; border: 0; background: none; }

@@ -1,4 +1,9 @@
 // What a finished trip came to, and the choice of what to do next.
+//
+// This is a plain <table>. extra/data_table's `Table` opts out of the check on text in attributes,
+// even with cells and headers of our own, and package.stet forbids that opt-out. Nor is it in a
+// widgets/dialog, since a modal one would hide the last report and "Best trip" from a screen
+// reader, and Escape would close it without a choice.
 import ./input
 import ./trip { Trip, legs }
 
