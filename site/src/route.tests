@@ -36,7 +36,7 @@ fn width(fish: [Vec2]) -> F32 {
 // A school at rest is about this wide.
 const resting_width: F32 = 33
 
-// Judges a shape by the ticket's words, and not by the places that the fish were sent to.
+// Judges a shape by how README.md describes it, and not by the places that the fish were sent to.
 pub fn expect_shape(herring: School, shape: Shape, view: Vec2) {
   fish = offsets(herring, view)
   half = vec2(max(view.x, view.y), min(view.x, view.y)) / 2

@@ -235,10 +235,6 @@ fn World.step_hunt(edit self) {
 
 // If the whale gulps in this step, returns what became of the fish.
 pub fn World.step(edit self) -> Haul? {
-  claim if old @hunt.phase is :blowing | :rising {
-    @hunt.net.breath.is_step_after(old @hunt.net.breath)
-  }
-
   // The fish swim once, against a curtain that's been hung afresh from the hunt's own breath.
   claim Curtain.hang.calls.size == 1 and School.step.calls.size == 1
   claim every Curtain.hang(_, from) returned _ { identical(from, @hunt.net.breath) }
@@ -246,73 +242,20 @@ pub fn World.step(edit self) -> Haul? {
     any Curtain.hang(hung, _) returned _ { identical(hung, barrier) }
   }
 
-  // Nothing else in the step moves a fish that's in the sea, or changes what it weighed.
-  claim school.are_informed(@school.wishes.items(), old @herring(), @school.timidities.items())
-  claim every k, before in old @herring() {
-    swum = before.after_swimming(@school.wishes.items()[k], @curtain.thickness.items())
-    after = @herring()[k]
-    before.is_caught or (after.spot == swum.spot and after.escape_left == swum.escape_left)
-  }
-
-  // While a net is in the water, a fish has crossed just if it had before, or does so in this step.
-  claim if @hunt.phase != :cruising {
-    every k, before in old @herring() {
-      swum = before.after_swimming(@school.wishes.items()[k], @curtain.thickness.items())
-      after = @herring()[k]
-      after.is_caught or after.has_crossed == (not before.is_caught and swum.has_crossed)
-    }
-  }
-
-  // A person who's pressing gets a net once the whale is free, and only they can end it. The
-  // whale's own net ends in a lunge.
-  claim @is_pressed() == old @is_pressed()
-  claim if old @is_pressed() and old @has_net_or_may_begin() { @hunt.phase == :blowing }
-  claim if old @instinct.is_drawing() { @instinct.is_drawing() or @hunt.countdown() == 50 }
-
-  // A release has just one catch, as its countdown runs out. Only the whale's own net can be let
-  // go of during a step.
-  claim (result is not none) == (old @hunt.countdown() == 1)
-  claim @hunt.countdown() == max(old @hunt.countdown() - 1, 0)
-    or (old @instinct.is_drawing() and old @hunt.countdown() == 0 and @hunt.countdown() == 50)
-
-  // No fish leaves the sea at any other time.
-  claim @herring().size == old @herring().size
-  claim if result is none {
-    every k, before in old @herring() { before.is_caught or not @herring()[k].is_caught }
-  }
-
-  // The mouth comes up in the ring that was showing, and takes every fish inside it and no other.
-  claim if result is not none { identical(old @hunt.ring(), some(@hunt.mouth)) }
-  claim if result is not none {
-    every k, one in @herring() {
-      one.is_caught
-        == ((old @herring())[k].is_caught or stock.is_within(one.spot, space.spot_at(@hunt.mouth)))
-    }
-  }
-
-  claim if result is some(haul) {
-    haul.caught.get() + stock.count_in_sea(@herring()) == stock.count_in_sea(old @herring())
-  }
-
-  // A haul counts every fish that was in the sea, and each of them once.
-  claim if result is some(haul) {
-    haul.has_left(@herring()) and haul.total() == stock.count_in_sea(old @herring())
-  }
-
-  // A trip's catch is kept to be counted, and no hunt is lost by someone who isn't pressing.
-  claim @catches() == old @catches()
-  claim if result is some(haul) and @trip is not none {
-    identical(@uncounted, some(haul.caught))
-  } else {
-    identical(@uncounted, old @uncounted)
-  }
-
-  claim if not old @is_pressed() { @trip?.breaths == old @trip?.breaths }
+  // Each of these is spelled out at the end of this file.
+  claim @has_aged_the_net(old self)
+  claim @has_only_swum(old self) and @has_marked_crossings(old self)
+  claim @has_kept_the_net(old self)
+  claim @has_lunged_on_time(old self, result) and @has_caught_exactly(old self, result)
+  claim @has_kept_the_score(old self, result)
 
   @steps += 1
   time = @time()
   @step_hunt()
-  prove @is_pressed() == old @is_pressed() and @catches() == old @catches()
+
+  // The hunt is settled here. Without this, the prover gets lost in all that follows.
+  prove @has_kept_the_net(old self)
+
   @whale.step(@hunt, @camera.size)
   for edit gull in @flock { gull.fly(@hunt, time) }
   splash.settle(edit @splashes)
@@ -323,11 +266,9 @@ pub fn World.step(edit self) -> Haul? {
 
   // The catch can be seen until the mouth has closed, so it isn't replaced till then.
   if @hunt.phase != :gulping { @school.welcome(route.entrance(time, @camera.size), plan) }
-  prove every k, before in old @herring() {
-    swum = before.after_swimming(@school.wishes.items()[k], @curtain.thickness.items())
-    after = @herring()[k]
-    before.is_caught or (after.spot == swum.spot and after.escape_left == swum.escape_left)
-  }
+
+  // Saying this before the lunge spares the prover a long search on each side of it.
+  prove @has_only_swum(old self)
 
   if not @hunt.has_just_begun(:gulping) { return none }
   @splashes.push(Splash { at: @hunt.mouth, heading: @whale.heading })
@@ -355,4 +296,82 @@ pub fn World.take_stock(edit self) {
     has_formed = await @school.has_formed(under_way.leg().shape, time, @camera.size)
     if has_formed or under_way.is_overdue() { under_way.open() }
   }
+}
+
+// ## What a step does
+// In each of these, `was` is the world before the step, and `gulp` is what the step returned.
+
+// Until the gulp, every bubble gets one step older.
+spec fn World.has_aged_the_net(self, was: World) -> Bool {
+  if was.hunt.phase is :blowing | :rising { @hunt.net.breath.is_step_after(was.hunt.net.breath) }
+}
+
+// What swimming alone makes of fish k, with this step's wish and this step's curtain.
+spec fn World.swum(self, k: Int, before: Herring) -> Herring {
+  before.after_swimming(@school.wishes.items()[k], @curtain.thickness.items())
+}
+
+// No fish is added or dropped, and nothing but swimming moves one that's in the sea, or changes
+// what it weighed.
+spec fn World.has_only_swum(self, was: World) -> Bool {
+  @herring().size == was.herring().size
+    and school.are_informed(@school.wishes.items(), was.herring(), @school.timidities.items())
+    and every k, before in was.herring() {
+      (swum, after) = (@swum(k, before), @herring()[k])
+      before.is_caught or (after.spot == swum.spot and after.escape_left == swum.escape_left)
+    }
+}
+
+// While a net is in the water, a fish has crossed just if it had before, or does so in this step.
+spec fn World.has_marked_crossings(self, was: World) -> Bool {
+  @hunt.phase == :cruising or every k, before in was.herring() {
+    after = @herring()[k]
+    after.is_caught or after.has_crossed == (not before.is_caught and @swum(k, before).has_crossed)
+  }
+}
+
+// A person who's pressing gets a net once the whale is free, and only they can end it. The whale's
+// own net ends in a lunge.
+spec fn World.has_kept_the_net(self, was: World) -> Bool {
+  @is_pressed() == was.is_pressed()
+    and (if was.is_pressed() and was.has_net_or_may_begin() { @hunt.phase == :blowing })
+    and (if was.instinct.is_drawing() { @instinct.is_drawing() or @hunt.countdown() == 50 })
+}
+
+// A release has just one catch, as its countdown runs out. Only the whale's own net can be let go
+// of during a step.
+spec fn World.has_lunged_on_time(self, was: World, gulp: Haul?) -> Bool {
+  (before, now) = (was.hunt.countdown(), @hunt.countdown())
+  (gulp is not none) == (before == 1)
+    and (now == max(before - 1, 0) or (was.instinct.is_drawing() and before == 0 and now == 50))
+}
+
+// The mouth comes up in the ring that was showing, and takes every fish inside it and no other. Its
+// haul counts every fish that was in the sea, and each of them once. No fish leaves the sea at any
+// other time.
+spec fn World.has_caught_exactly(self, was: World, gulp: Haul?) -> Bool {
+  haul = gulp
+    else return every k, before in was.herring() { before.is_caught or not @herring()[k].is_caught }
+
+  (mouth, were_in_sea) = (space.spot_at(@hunt.mouth), stock.count_in_sea(was.herring()))
+  identical(was.hunt.ring(), some(@hunt.mouth))
+    and (every k, one in @herring() {
+      one.is_caught == (was.herring()[k].is_caught or stock.is_within(one.spot, mouth))
+    })
+    and haul.caught.get() + stock.count_in_sea(@herring()) == were_in_sea
+    and haul.has_left(@herring())
+    and haul.total() == were_in_sea
+}
+
+// A trip's catch is kept to be counted, and no hunt is lost by someone who isn't pressing.
+spec fn World.has_kept_the_score(self, was: World, gulp: Haul?) -> Bool {
+  to_count = if gulp is some(haul) and @trip is not none {
+    some(haul.caught)
+  } else {
+    was.uncounted
+  }
+
+  @catches() == was.catches()
+    and identical(@uncounted, to_count)
+    and (was.is_pressed() or @trip?.breaths == was.trip?.breaths)
 }

@@ -32,11 +32,7 @@ pub fn Breath.new() -> Breath {
 // Turns one unit of air into one bubble, or does nothing if the air has run out.
 pub fn Breath.blow(edit self, at: Vec2, heading: Vec2) {
   claim if old @air == 0 { identical(self, old self) }
-  claim if old @air > 0 {
-    @air == old @air - 1 and @bubbles.size == old @bubbles.size + 1
-  }
-
-  claim @bubbles.size <= capacity
+  claim if old @air > 0 { @air == old @air - 1 }
 
   // The new bubble is where it was blown, with all of its time ahead, and the others are untouched.
   spec newest = Bubble { at, heading, number: i32(capacity - old @air), age: 0 }
@@ -58,7 +54,7 @@ pub spec fn Breath.is_step_after(self, before: Breath) -> Bool {
 
 // Makes each bubble older, and pops those whose time is up. Their air doesn't come back.
 pub fn Breath.age(edit self, steps: u8) {
-  claim @air == old @air and @bubbles.size <= old @bubbles.size
+  claim @air == old @air
 
   // A bubble pops at twelve seconds, and no sooner. Until then, only its age changes.
   spec survivors = (old @bubbles).filter(bubble => bubble.age + steps < 12 * 60)

@@ -64,7 +64,6 @@ pub spec fn Herring.after_swimming(self, wish: Wish, curtain: [Thickness]) -> He
 pub fn Stock.swim(edit self, wishes: gpu.Buffer<Wish>, curtain: gpu.Buffer<Thickness>) {
   require wishes.size == @fish.size and curtain.size == sea.cell_count
   claim @fish.size == old @fish.size
-  claim every k, before in old @fish.items() { @fish.items()[k].is_caught == before.is_caught }
   claim every k, before in old @fish.items() {
     @fish.items()[k] == before.after_swimming(wishes.items()[k], curtain.items())
   }
