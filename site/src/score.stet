@@ -23,6 +23,7 @@ pub var last_catch: Int? = none
 pub var is_whales_catch = false
 pub var last_report: Report? = none
 
+// Reads the figures off the world, once on each frame.
 pub fn update(world: World) {
   @phase = world.hunt.phase
   @is_on_its_own = world.is_on_its_own

@@ -339,7 +339,7 @@ fn count_beyond(world: World, top: F32, bottom: F32) -> Int {
   fish.count(at => not (top < (at.x / world.camera.size.y + 0.5) * 844 < bottom))
 }
 
-// app.tests checks that the words keep outside the same rows.
+// page_tests/layout.tests checks that the words keep outside the same rows.
 test "on a phone each shape is clear of the words, and a bare click on its thickest part earns no star" {
   set_time_limit(40m)
   var world = World(space.camera(390.0 / 844.0)), total = 0

@@ -3,7 +3,7 @@ import test_tabs { BrowserTab, css }
 import ./player {
   bare_clicks, click_at, open_saved, open_sea, save_from_elsewhere, skip_ahead, wait_for_hunt,
 }
-import ./shown { figures, has_report }
+import ./shown { figures, has_report, report }
 
 with test_tabs
 
@@ -87,7 +87,7 @@ test "in any window on its side, the figures, the report and the final table can
   wait_for_hunt(tab)
   click_at(tab, 0.0, 0.0)
   skip_ahead(tab, 3300ms)
-  expect has_report(tab) and tab.count(css("tbody tr, button")) == 7
+  expect report(tab).total() == 30_000 and tab.count(css("tbody tr, button")) == 7
   expect unreadable_windows(tab) == []
 
   // These are the widest numbers that there can be.

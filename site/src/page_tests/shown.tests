@@ -60,7 +60,7 @@ pub data Counts { caught: Int, broke_out: Int, missed: Int }
 
 pub fn Counts.total(self) -> Int { @caught + @broke_out + @missed }
 
-pub fn has_report(tab: BrowserTab) -> Bool { tab.count(css(".report")) > 0 }
+pub fn has_report(tab: BrowserTab) -> Bool { not numbers(tab, ".report dd").is_empty() }
 
 pub fn report(tab: BrowserTab) -> Counts {
   [caught, broke_out, missed] = numbers(tab, ".report dd") else panic("there's no report")
